@@ -1,0 +1,18 @@
+# Notes
+
+## Open questions
+SPEC.md is a short brief. Where it's silent the package follows RFC 9110, sections 8.3.1 and 12.5.1. Neither settles these:
+
+- **Whose order breaks a tie?** "The caller's order" is read as the order of the offers. The order of the client's entries doesn't rank offers, and nor does how specific they are.
+- **Which of two equally specific entries decides?** The earlier one, even if the later one says `q=0`.
+- **Is `*/*+json` more specific than `application/*`?** Neither contains the other. The suffix wins, since it names a format.
+- **What does an empty list accept?** Nothing. For a request with no Accept header, the caller passes `*/*`.
+- **What if one entry is malformed?** The whole list is refused. Skipping the entry could lose a `q=0`, and the client would get the very format that it refused.
+
+## Rules that must always hold
+1. I'm never sent a format that I weighted zero, or that none of my entries match. If any other is on offer, I get one.
+2. An offer gets its weight from my most specific entry that matches it, and that's the entry that's named.
+3. Heavier offers come first, and equal ones stay in the order that the program gave them. No offer is lost or repeated.
+4. A weight means exactly the thousandths that I wrote. It's never rounded.
+5. A comma inside quotes never splits an entry.
+6. No text that a client sends can crash or hang the program.
