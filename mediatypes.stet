@@ -3,6 +3,9 @@
 
 pub module
 
+part src/media_type
+
+import ./src/syntax
 import ./src/weights
 
 // The text comes from clients, so none of it may crash the program.
@@ -10,3 +13,7 @@ must not panic
 
 // A weight in exact thousandths, so `q=0.5` is 500. Zero means "not acceptable".
 pub type Weight = weights.Weight
+
+// Why a text was refused: its `problem`, and the byte `offset` where that was found.
+pub type ParseError = syntax.ParseError
+pub type Problem = syntax.Problem

@@ -1,0 +1,135 @@
+// The syntax that a media type shares with an entry of a preference list: a name, and then
+// parameters (RFC 9110, section 5.6). This module doesn't know what a wildcard means.
+
+import scan { Scanner }
+import ./weights { Weight }
+
+pub table Problem       | message: LogLine {
+  expected_type         | "expected a type and a subtype, as in text/html"
+  expected_parameter    | "expected a parameter, as in charset=utf-8"
+  expected_semicolon    | "expected a semicolon"
+  unclosed_quote        | "a quote is never closed"
+  control_character     | "a quoted value has a control character"
+  conflicting_parameter | "a parameter is given two different values"
+  invalid_weight        | "q must be from 0 to 1, in whole thousandths"
+  misplaced_wildcard    | "a wildcard isn't allowed here"
+  misplaced_weight      | "only a preference can have a q"
+}
+
+pub data ParseError { problem: Problem, offset: Size }
+
+// The message never repeats the client's text, so it's safe to log or to send back.
+ParseError is Shown {
+  fn text(self) -> LogLine { "{@problem.message} (at byte {@offset})" }
+}
+
+// A name and its parameters. Whatever is case-insensitive is in lower case, and `q` is set apart.
+pub data Item {
+  offset: Size,
+  main_type: Text,
+  subtype: Text?,
+  parameters: Map<Text, Text> = Map(),
+  weight: Weight? = none,
+}
+
+const blanks = ascii_set(" \t")
+
+const token_characters =
+  ascii_set_where(c => { c.is_letter() or c.is_digit() or "!#$%&'*+-.^_`|~".has(c) })
+
+// Reads the whole of `text` as one item, such as `text/html; level="1"; q=0.5`.
+pub fn parse_item(text: Str) -> Item {
+  var scanner = scan.new(text)
+  scanner.skip_while(blanks)
+  offset = scanner.offset()
+  main_type = read_token(edit scanner, :expected_type).lower_ascii()
+  var item = Item { offset, main_type, subtype: none }
+  if scanner.eat("/") {
+    item.subtype = read_token(edit scanner, :expected_type).lower_ascii()
+  }
+
+  scanner.skip_while(blanks)
+  while scanner.eat(";") {
+    scanner.skip_while(blanks)
+
+    // RFC 9110 allows an empty parameter, as in "text/html;".
+    if scanner.peek_byte() is none | some(';') { continue }
+    read_parameter(edit scanner, edit item)
+    scanner.skip_while(blanks)
+  }
+
+  if not scanner.is_at_end() { fail error_here(scanner, :expected_semicolon) }
+  item
+}
+
+// Two values for one name are refused, since other readers disagree about which of them counts.
+fn read_parameter(edit scanner: Scanner, edit item: Item) {
+  claim scanner.remaining() <= old scanner.remaining()
+
+  conflict = error_here(scanner, :conflicting_parameter)
+  name = read_token(edit scanner, :expected_parameter).lower_ascii()
+  scanner.skip_while(blanks)
+  if not scanner.eat("=") { fail error_here(scanner, :expected_parameter) }
+  scanner.skip_while(blanks)
+
+  value_offset = scanner.offset()
+  var value = read_value(edit scanner)
+  if name == "q" {
+    weight = weights.parse(value)
+      else fail ParseError { problem: :invalid_weight, offset: value_offset }
+    if item.weight is some(earlier) and earlier != weight { fail conflict }
+    item.weight = weight
+  } else {
+    if name == "charset" { value = value.lower_ascii() }
+    if item.parameters.get(name) is some(earlier) and earlier != value { fail conflict }
+    item.parameters[name] = value
+  }
+}
+
+// Reads a token, or a quoted string without its quotes and escapes.
+fn read_value(edit scanner: Scanner) -> Text {
+  claim scanner.remaining() <= old scanner.remaining()
+
+  unclosed = error_here(scanner, :unclosed_quote)
+  if not scanner.eat("\"") { return read_token(edit scanner, :expected_parameter) }
+
+  var value = ""
+  while not scanner.eat("\"") {
+    _ = scanner.eat("\\")
+    offset = scanner.offset()
+    character = scanner.next() else fail unclosed
+
+    // A line break in a value would start a new header when the type is written out.
+    if is_control(character) { fail ParseError { problem: :control_character, offset } }
+    value.push_char(character)
+  }
+
+  value
+}
+
+fn read_token(edit scanner: Scanner, if_missing: Problem) -> Str {
+  token = scanner.eat_while(token_characters)
+  if token.is_empty() { fail error_here(scanner, if_missing) }
+  token
+}
+
+fn is_control(character: Char) -> Bool {
+  (character < ' ' and character != '\t') or Int(character) == 0x7f
+}
+
+fn error_here(scanner: Scanner, problem: Problem) -> ParseError {
+  ParseError { problem, offset: scanner.offset() }
+}
+
+// Writes each parameter as `;name=value`, with quotes only where they're needed.
+pub fn format_parameters(parameters: Map<Text, Text>) -> Text {
+  var text = ""
+  for name, value in parameters { text.add(";{name}={format_value(value)}") }
+  text
+}
+
+fn format_value(value: Str) -> Text {
+  if not value.is_empty() and value.bytes.all(byte => token_characters.has(byte)) { return value }
+  escaped = value.replace(`\`, `\\`).replace(`"`, `\"`)
+  "\"{escaped}\""
+}

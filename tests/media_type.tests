@@ -1,0 +1,85 @@
+import mediatypes { MediaType, ParseError, Problem }
+
+test "a media type is read into its parts" {
+  media = MediaType.parse(` Application/LD+JSON ; Profile="a, \"B\"; c\\" ;v=1 `)
+  expect media.main_type == "application" and media.subtype == "ld+json"
+  expect media.suffix() == "json"
+  expect media.parameters.keys() == ["profile", "v"]
+  expect media.parameter("PROFILE") == `a, "B"; c\`
+  expect media.parameter("charset") is none
+}
+
+test "the suffix follows the last plus sign" {
+  expect MediaType.parse("application/a+b+zip").suffix() == "zip"
+  expect MediaType.parse(each("application/json", "audio/amr-wb+")).suffix() is none
+}
+
+test "spellings of one type are equal" {
+  spelling = each(
+    `Text/HTML;Charset="UTF-8";level=1`,
+    `text/html; level="\1"; charset=utf-8`,
+    "text/html;;charset = utf-8\t;level=1;",
+    "text/html;charset=utf-8;level=1;charset=UTF-8",
+  )
+
+  expect MediaType.parse(spelling) == MediaType.parse("text/html;charset=utf-8;level=1")
+}
+
+test "a value other than a charset keeps its case" {
+  expect MediaType.parse("multipart/mixed;boundary=aB").parameter("boundary") == "aB"
+}
+
+test "a value is written with quotes only if it needs them" {
+  media = MediaType.parse(`Text/Plain; a="x"; b=""; c="x y"; d="\"\\"; e="é"`)
+  expect "{media}" == `text/plain;a=x;b="";c="x y";d="\"\\";e="é"`
+}
+
+test "any value without control characters survives quoting" (characters: List<Char>) {
+  var value = "", quoted = ""
+  for character in characters {
+    value.push_char(character)
+    quoted.add("\\{character}")
+  }
+
+  text = "a/b;v=\"{quoted}\""
+  if value.bytes.any(byte => byte is 0..=8 | 10..=31 | 127) {
+    expect MediaType.parse(text) fails ParseError { problem: :control_character, .. }
+  } else {
+    media = MediaType.parse(text)
+    expect media.parameter("v") == value
+    expect MediaType.parse("{media}") == media
+  }
+}
+
+test "a malformed type is refused, with the reason and the place" {
+  cases: List<(Str, Problem, Int)> = [
+    ("", :expected_type, 0),
+    (" text", :expected_type, 1),
+    ("text/", :expected_type, 5),
+    ("/html", :expected_type, 0),
+    ("text/html/5", :expected_semicolon, 9),
+    ("text/html, text/csv", :expected_semicolon, 9),
+    ("text/htmé", :expected_semicolon, 8),
+    ("text/html\r\n", :expected_semicolon, 9),
+    (`a/b;c="d"e`, :expected_semicolon, 9),
+    ("a/b;c", :expected_parameter, 5),
+    ("a/b;c=", :expected_parameter, 6),
+    ("a/b;=d", :expected_parameter, 4),
+    (`a/b;c="d`, :unclosed_quote, 6),
+    (`a/b;c="d\"`, :unclosed_quote, 6),
+    (`a/b;c="d\`, :unclosed_quote, 6),
+    ("a/b;c=\"d\r\nSet-Cookie: e\"", :control_character, 8),
+    ("a/b;c=1;C=2", :conflicting_parameter, 8),
+    ("text/*", :misplaced_wildcard, 0),
+    ("*/html", :misplaced_wildcard, 0),
+    ("text/html;q=0.5", :misplaced_weight, 0),
+  ]
+
+  (text, problem, offset) = cases[each(0..cases.size)]
+  expect MediaType.parse(text) fails ParseError { problem, offset }
+}
+
+test "an error says what's wrong in words" {
+  expect "{ParseError { problem: :unclosed_quote, offset: 6 }}"
+    == "a quote is never closed (at byte 6)"
+}
