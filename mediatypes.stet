@@ -5,6 +5,7 @@ pub module
 
 part src/media_type
 
+import ./src/entries
 import ./src/syntax
 import ./src/weights
 
