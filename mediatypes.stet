@@ -3,7 +3,7 @@
 
 pub module
 
-part src/media_type
+part src/media_type, src/preference
 
 import ./src/entries
 import ./src/syntax

@@ -37,6 +37,8 @@ const blanks = ascii_set(" \t")
 const token_characters =
   ascii_set_where(c => { c.is_letter() or c.is_digit() or "!#$%&'*+-.^_`|~".has(c) })
 
+pub fn is_blank(text: Str) -> Bool { text.trim_chars(blanks).is_empty() }
+
 // Reads the whole of `text` as one item, such as `text/html; level="1"; q=0.5`.
 pub fn parse_item(text: Str) -> Item {
   var scanner = scan.new(text)

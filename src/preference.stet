@@ -1,0 +1,86 @@
+part of mediatypes
+
+// One entry of a preference list, such as `text/*;q=0.5`. Its text is normalized as a MediaType's.
+pub type Preference {
+  pub readonly main_type: Text?,  // This is none for the wildcard in `*/*` or `*/*+json`.
+  pub readonly subtype: SubtypePattern,
+  pub readonly parameters: Map<Text, Text>,  // These don't include `q`.
+  pub readonly weight: Weight,
+}
+
+// What follows the slash: `*`, `*+json` or `html`.
+pub type SubtypePattern = wildcard | with_suffix(Text) | exactly(Text)
+
+// Reads a list such as `text/*;q=0.5, application/json`, and keeps its order. An entry without a
+// `q` has the full weight, and an empty one is passed over, as RFC 9110 asks.
+//
+// One malformed entry fails the whole list, since it may have been the one that said `q=0`.
+pub fn parse_preferences(text: Str) -> List<Preference> fails ParseError {
+  claim terminates
+  claim if fails ParseError { offset, .. } { offset <= text.size }
+
+  var preferences = List<Preference>(), remaining = text
+  loop {
+    invariant remaining.size <= text.size
+
+    (entry, rest) = entries.cut_first(remaining)
+    if not syntax.is_blank(entry) {
+      preference = parse_preference(entry) catch error {
+        fail ParseError { ..error, offset: text.size - remaining.size + error.offset }
+      }
+
+      preferences.push(preference)
+    }
+
+    remaining = rest else return preferences
+  }
+}
+
+fn parse_preference(text: Str) -> Preference {
+  claim if fails ParseError { offset: at, .. } { at <= text.size }
+
+  syntax.Item { offset, main_type, subtype, parameters, weight } = syntax.parse_item(text)
+  misplaced_wildcard = ParseError { problem: :misplaced_wildcard, offset }
+
+  // Java's HttpURLConnection has long sent a lone "*" for "*/*".
+  pattern = match subtype {
+    some(name) => parse_subtype_pattern(name) else fail misplaced_wildcard
+    none if main_type == "*" => :wildcard
+    none => fail ParseError { problem: :expected_type, offset }
+  }
+
+  is_any_type = main_type == "*" and pattern is not :exactly(_)
+  if main_type.has('*') and not is_any_type { fail misplaced_wildcard }
+
+  Preference {
+    main_type: if is_any_type { none } else { main_type },
+    subtype: pattern,
+    parameters,
+    weight: weight else weights.full,
+  }
+}
+
+// Returns none for a pattern such as "x-*". Taken as a name it would match no offer, so a refusal
+// that was written that way would be ignored.
+fn parse_subtype_pattern(name: Str) -> SubtypePattern? {
+  if not name.has('*') { return :exactly(name) }
+  if name == "*" { return :wildcard }
+
+  suffix = try name.strip_prefix("*+")
+  if suffix.is_empty() or suffix.has('*') or suffix.has('+') { none } else { :with_suffix(suffix) }
+}
+
+// The text parses back to the same value. It leaves out `q=1`.
+Preference is Shown {
+  fn text(self) -> Text {
+    subtype: Text = match @subtype {
+      :wildcard => "*"
+      :with_suffix(suffix) => "*+{suffix}"
+      :exactly(name) => name
+    }
+
+    var text = "{@main_type else "*"}/{subtype}{syntax.format_parameters(@parameters)}"
+    if @weight != weights.full { text.add(";q={weights.format(@weight)}") }
+    text
+  }
+}
