@@ -3,7 +3,7 @@
 
 pub module
 
-part src/media_type, src/preference
+part src/media_type, src/preference, src/matching
 
 import ./src/entries
 import ./src/syntax
