@@ -3,7 +3,7 @@
 
 pub module
 
-part src/media_type, src/preference, src/matching
+part src/media_type, src/preference, src/matching, src/ranking
 
 import ./src/entries
 import ./src/syntax
