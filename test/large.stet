@@ -1,0 +1,56 @@
+// The package sets no limit on its input, so this gives it megabytes of each thing that can repeat.
+// Work that grew with the square of any of them wouldn't finish.
+
+import mediatypes { MediaType, negotiate, parse_preferences }
+
+const repeats = 500_000
+
+data WrongAnswer { case: Text }
+
+fn run_case(name: Str, is_right: fn() -> Bool fails mediatypes.ParseError) {
+  start = Clock.monotonic()
+  if not is_right() { fail WrongAnswer { case: name } }
+  Console.print("{name}: {(Clock.monotonic() - start).ms()} ms")
+}
+
+fn main() {
+  offers = [MediaType.parse("text/html"), MediaType.parse("application/json")]
+
+  run_case("many entries", () => {
+    list = "text/*;q=0.5, ".repeat(repeats) + "application/json"
+    negotiate(list, offers).best()?.preference_index == repeats
+  })
+
+  run_case("many empty entries", () => parse_preferences(" ,".repeat(repeats * 10)).is_empty())
+
+  run_case("many parameters", () => {
+    var entry = "text/html"
+    for number in 0..repeats { entry.add(";p{number}=v") }
+    negotiate(entry, [offers[0], MediaType.parse(entry)]).best()?.offer_index == 1
+  })
+
+  run_case("a long quoted value", () => {
+    entry = "a/b;v=\"{`,\"`.repeat(repeats * 10)}\""
+    parse_preferences(entry).map(preference => "{preference}") == [entry]
+  })
+
+  run_case("a long weight", () => {
+    parse_preferences("a/b;q=0.5" + "0".repeat(repeats * 10))[0].weight == 500
+  })
+
+  run_case("many tied offers", () => {
+    many = List.filled_by(repeats, index => offers[index % 2])
+    order = negotiate("text/*;q=0.5, */*", many).accepted.map(choice => Int(choice.offer_index))
+    half = repeats / 2
+    order == List.filled_by(half, n => 2 * n + 1) + List.filled_by(half, n => 2 * n)
+  })
+
+  run_case("a browser's header, 100,000 times", () => {
+    list = "text/html,application/xhtml+xml,application/xml;q=0.9,image/avif,image/webp,*/*;q=0.8"
+    for _ in 0..100_000 {
+      if negotiate(list, offers).best()?.offer_index != 0 { return false }
+    }
+
+    true
+  })
+}
