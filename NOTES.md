@@ -16,3 +16,15 @@ SPEC.md is a short brief. Where it's silent the package follows RFC 9110, sectio
 4. A weight means exactly the thousandths that I wrote. It's never rounded.
 5. A comma inside quotes never splits an entry.
 6. No text that a client sends can crash or hang the program.
+
+## Other rules
+- These departures from RFC 9110 are accepted, since each has one meaning: a lone `*` for `*/*`, a weight such as `.2`, `0.5000` or `"0.5"`, and blanks around `=`.
+- A weight outside 0 to 1, or finer than a thousandth, is refused.
+- `q` is the weight wherever it stands. A parameter after it is an ordinary one, which the offer must have.
+- Empty entries and empty parameters are passed over.
+- A parameter may be repeated with the same value, but not with another.
+- A `*` anywhere but in the five forms that README.md lists is refused, as in `*/html` or `text/x-*`.
+- A suffix is what follows the last `+`. `application/*+json` doesn't match `application/json`, and `application/json` doesn't match `application/ld+json`.
+- An offer can't have a wildcard or a `q`. An offer that's given twice is ranked twice.
+- A quoted value may hold any text but ASCII control characters, apart from a tab. Outside quotes only ASCII is allowed.
+- Only lists of media types are read, and not those of languages or encodings.
