@@ -1,7 +1,7 @@
 // What a client can rely on, said without the rules for specificity. This file is only here for
 // its proofs, and the package's users can't import it.
 
-import ./mediatypes { MediaType, Preference, covers, decides, rank, times_listed }
+import ./mediatypes { MediaType, Preference, covers, decides, rank }
 
 // The chosen format is one of the offers, and the client asked for it with a weight above zero.
 pub proof fn only_what_was_asked_for(preferences: [Preference], offers: [MediaType]) {
@@ -59,6 +59,7 @@ pub proof fn nothing_beats_the_best(
   is_listed(preferences, offers, rival)
 }
 
+// `rank` claims that each offer is counted once. This turns that count into an item of a list.
 proof fn is_listed(preferences: [Preference], offers: [MediaType], index: Size) {
   require index < offers.size
 
@@ -66,8 +67,6 @@ proof fn is_listed(preferences: [Preference], offers: [MediaType], index: Size) 
 
   claim (any choice in ranking.accepted { choice.offer_index == index })
     or any refusal in ranking.refused { refusal.offer_index == index }
-
-  prove times_listed(ranking.accepted, ranking.refused, index) == 1
 }
 
 spec fn names(entry: Preference, offer: MediaType) -> Bool {

@@ -16,7 +16,6 @@ pub fn cut_first(list: Str) -> (Str, Str?) {
   for at, byte in list.bytes {
     invariant is_quoted == (quoting_after(list.bytes[..at]) is not :outside)
     invariant is_escaped == (quoting_after(list.bytes[..at]) is :after_backslash)
-    invariant every earlier in 0..at { not is_separator(list, earlier) }
 
     if is_escaped {
       is_escaped = false

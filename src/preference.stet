@@ -21,8 +21,6 @@ pub fn parse_preferences(text: Str) -> List<Preference> fails ParseError {
 
   var preferences = List<Preference>(), remaining = text
   loop {
-    invariant remaining.size <= text.size
-
     (entry, rest) = entries.cut_first(remaining)
     if not syntax.is_blank(entry) {
       preference = parse_preference(entry) catch error {

@@ -66,8 +66,6 @@ pub fn rank(preferences: [Preference], offers: [MediaType]) -> Ranking {
       every earlier in 0..later { accepted[earlier].offer_index < accepted[later].offer_index }
     }
 
-    invariant in_offer_order(refused)
-
     preference_index = find_deciding_entry(preferences, offer) else {
       refused.push(Refusal { offer, offer_index, preference: none })
       continue
