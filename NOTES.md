@@ -10,8 +10,8 @@ SPEC.md is a short brief. Where it's silent the package follows RFC 9110, sectio
 - **What if one entry is malformed?** The whole list is refused. Skipping the entry could lose a `q=0`, and the client would get the very format that it refused.
 
 ## Rules that must always hold
-1. I'm never sent a format that I weighted zero, or that none of my entries match. If any other is on offer, I get one.
-2. An offer gets its weight from my most specific entry that matches it, and that's the entry that's named.
+1. I'm never sent a format whose deciding entry has a weight of zero, or that none of my entries match. If any other is on offer, I get one. A zero on an entry that doesn't decide refuses nothing, so `text/*;q=0, text/html` and `text/html, text/html;q=0` both accept text/html.
+2. An offer's deciding entry is my most specific one that matches it, or the earliest of those that are equally specific. It gives the offer its weight, and it's the entry that's named.
 3. Heavier offers come first, and equal ones stay in the order that the program gave them. No offer is lost or repeated.
 4. A weight means exactly the thousandths that I wrote. It's never rounded.
 5. A comma inside quotes never splits an entry.

@@ -50,6 +50,13 @@ test "a specific entry lets an offer past a broad refusal" {
   expect accepted("*/*;q=0, a/c;q=0.001", ["a/b", "a/c"]) == ["a/c by a/c;q=0.001"]
 }
 
+test "only the deciding entry's zero refuses an offer" {
+  expect accepted(each("text/html, text/html;q=0", "text/*;q=0, text/html"), ["text/html"])
+    == ["text/html by text/html"]
+  expect accepted(each("text/html;q=0, text/html", "text/*, text/html;q=0"), ["text/html"])
+    .is_empty()
+}
+
 test "an offer that no entry matches is refused, and no entry is named" {
   ranking = ranking_of(each("", "image/*"), ["text/html", "text/csv"])
   expect ranking.best() is none
