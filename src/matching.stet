@@ -54,8 +54,17 @@ fn Preference.specificity(self) -> (Int, Bool, Int) {
 pub spec fn covers(entry: Preference, offer: MediaType) -> Bool {
   (if entry.main_type is some(name) { name == offer.main_type })
     and (if entry.subtype is :exactly(name) { name == offer.subtype })
-    and (if entry.subtype is :with_suffix(suffix) { offer.suffix() == suffix[..] })
+    and (if entry.subtype is :with_suffix(suffix) { has_suffix(offer.subtype, suffix) })
     and every name, value in entry.parameters { offer.parameters.get(name) == value }
+}
+
+// Whether a subtype ends in a plus sign and then `suffix`, which isn't empty and has no other.
+pub spec fn has_suffix(subtype: [u8], suffix: [u8]) -> Bool {
+  start = subtype.size - suffix.size
+  0 < start < subtype.size
+    and subtype[start - 1] == '+'
+    and subtype[start..] == suffix
+    and not suffix.has('+')
 }
 
 pub spec fn is_unmatched(preferences: [Preference], offer: MediaType) -> Bool {

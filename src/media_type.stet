@@ -28,6 +28,11 @@ pub fn MediaType.parse(text: Str) -> MediaType fails ParseError {
 
 // Returns what follows the subtype's last plus sign, such as "xml" for `image/svg+xml`.
 pub fn MediaType.suffix(self) -> Str? {
+  claim match result {
+    some(found) => has_suffix(@subtype, found)
+    none => every start in 0..=@subtype.size { not has_suffix(@subtype, @subtype.bytes[start..]) }
+  }
+
   suffix = try @subtype.cut_last('+').1
   if suffix.is_empty() { none } else { suffix }
 }

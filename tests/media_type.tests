@@ -11,7 +11,9 @@ test "a media type is read into its parts" {
 
 test "the suffix follows the last plus sign" {
   expect MediaType.parse("application/a+b+zip").suffix() == "zip"
-  expect MediaType.parse(each("application/json", "audio/amr-wb+")).suffix() is none
+  expect MediaType.parse(each("a/+x", "a/b++x")).suffix() == "x"
+  expect MediaType.parse(each("application/json", "audio/amr-wb+", "a/b+c+", "a+b/c")).suffix()
+    is none
 }
 
 test "spellings of one type are equal" {
