@@ -31,6 +31,11 @@ pub fn Ranking.best(self) -> Choice? {
 // since it wins a tie. An empty list accepts nothing, so if the client sent none, pass "*/*".
 pub fn negotiate(preferences: Str, offers: [MediaType]) -> Ranking fails ParseError {
   claim terminates
+  claim if parse_preferences(preferences) returns list {
+    succeeds and identical(result, rank(list, offers))
+  }
+
+  claim if parse_preferences(preferences) fails error { fails error }
 
   rank(parse_preferences(preferences), offers)
 }
