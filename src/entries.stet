@@ -52,10 +52,10 @@ proof fn stays_quoted(list: [u8], opening: Int, end: Int) {
   if end > opening + 1 { stays_quoted(list, opening, end - 1) }
 }
 
-type Quoting = outside | inside | after_backslash
+pub type Quoting = outside | inside | after_backslash
 
 // RFC 9110's quoted-string, a byte at a time. A backslash escapes only inside quotes.
-spec fn quoting_after(text: [u8]) -> Quoting {
+pub spec fn quoting_after(text: [u8]) -> Quoting {
   last = text.last() else return :outside
   match (quoting_after(text[..text.size - 1]), last) {
     (:outside, '"') => :inside
@@ -65,6 +65,13 @@ spec fn quoting_after(text: [u8]) -> Quoting {
   }
 }
 
-spec fn is_separator(list: [u8], at: Int) -> Bool {
+pub spec fn is_separator(list: [u8], at: Int) -> Bool {
   0 <= at < list.size and list[at] == ',' and quoting_after(list[..at]) is :outside
+}
+
+// Whether the splitter, once it has opened a quote at `opening`, first leaves it just before `end`.
+pub spec fn closes_at(list: [u8], opening: Int, end: Int) -> Bool {
+  0 <= opening < end <= list.size
+    and quoting_after(list[..end]) is :outside
+    and every at in opening + 1..end { quoting_after(list[..at]) is not :outside }
 }

@@ -2,6 +2,8 @@
 // parameters (RFC 9110, section 5.6). This module doesn't know what a wildcard means.
 
 import scan { Scanner }
+import ./entries { closes_at, quoting_after }
+import ./grammar
 import ./weights { Weight }
 
 pub table Problem       | message: LogLine {
@@ -52,6 +54,8 @@ pub fn parse_item(text: Str) -> Item {
 
   scanner.skip_while(blanks)
   while scanner.eat(";") {
+    invariant is_in_step(scanner)
+
     scanner.skip_while(blanks)
 
     // RFC 9110 allows an empty parameter, as in "text/html;".
@@ -66,7 +70,10 @@ pub fn parse_item(text: Str) -> Item {
 
 // Two values for one name are refused, since other readers disagree about which of them counts.
 fn read_parameter(edit scanner: Scanner, edit item: Item) {
+  proved require is_in_step(scanner)
+
   claim scanner.remaining() <= old scanner.remaining()
+  claim if succeeds { is_in_step(scanner) }
 
   conflict = error_here(scanner, :conflicting_parameter)
   name = read_token(edit scanner, :expected_parameter).lower_ascii()
@@ -90,13 +97,36 @@ fn read_parameter(edit scanner: Scanner, edit item: Item) {
 
 // Reads a token, or a quoted string without its quotes and escapes.
 fn read_value(edit scanner: Scanner) -> Text {
+  proved require is_in_step(scanner)
+
+  spec text = old scanner.text.bytes
+  spec start = old scanner.offset()
+  spec written = grammar.value_at(text, start)
+
   claim scanner.remaining() <= old scanner.remaining()
+  claim succeeds == (written succeeds)
+  claim if succeeds {
+    result.bytes == written.bytes and is_at(scanner, text, written.end)
+  }
+
+  // A quoted value ends just where the splitter takes it to end.
+  claim if succeeds and text[start] == '"' and quoting_after(text[..start]) is :outside {
+    closes_at(text, start, scanner.offset())
+  } by {
+    grammar.splitter_finds_the_same_end(text, start + 1)
+  }
 
   unclosed = error_here(scanner, :unclosed_quote)
   if not scanner.eat("\"") { return read_token(edit scanner, :expected_parameter) }
 
   var value = ""
   while not scanner.eat("\"") {
+    invariant is_at(scanner, text, scanner.offset())
+    invariant (written succeeds) == (grammar.rest_of_quoted(text, scanner.offset()) succeeds)
+    invariant if grammar.rest_of_quoted(text, scanner.offset()) returns rest {
+      written.bytes == value.bytes + rest.bytes and written.end == rest.end
+    }
+
     _ = scanner.eat("\\")
     offset = scanner.offset()
     character = scanner.next() else fail unclosed
@@ -110,6 +140,17 @@ fn read_value(edit scanner: Scanner) -> Text {
 }
 
 fn read_token(edit scanner: Scanner, if_missing: Problem) -> Str {
+  proved require is_in_step(scanner)
+
+  spec text = old scanner.text.bytes
+  spec start = old scanner.offset()
+
+  claim succeeds == (grammar.token_end(text, start) succeeds)
+  claim if succeeds {
+    is_at(scanner, text, grammar.token_end(text, start))
+      and result.bytes == text[start..scanner.offset()]
+  }
+
   token = scanner.eat_while(token_characters)
   if token.is_empty() { fail error_here(scanner, if_missing) }
   token
@@ -134,4 +175,13 @@ fn format_value(value: Str) -> Text {
   if not value.is_empty() and value.bytes.all(byte => token_characters.has(byte)) { return value }
   escaped = value.replace(`\`, `\\`).replace(`"`, `\"`)
   "\"{escaped}\""
+}
+
+// A Scanner's own type doesn't say that `rest` is the end of `text`.
+spec fn is_in_step(scanner: Scanner) -> Bool {
+  scanner.rest.bytes == scanner.text.bytes[scanner.offset()..]
+}
+
+spec fn is_at(scanner: Scanner, text: [u8], at: Int) -> Bool {
+  scanner.text.bytes == text and scanner.offset() == at and is_in_step(scanner)
 }

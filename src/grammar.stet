@@ -1,0 +1,61 @@
+// What the text of a media type or a preference means, in the terms that the parser's claims use.
+// None of this is built into a program. It repeats the parser's rules on purpose, and shares no
+// code with it, so that one slip can't change both.
+//
+// Each function takes a whole entry, and the position of the part that it describes.
+
+import ./entries { closes_at, quoting_after }
+
+pub spec data Malformed {}
+
+// These are RFC 9110's tchar (section 5.6.2).
+pub const tchar =
+  ascii_set("!#$%&'*+-.^_`|~0123456789ABCDEFGHIJKLMNOPQRSTUVWXYZabcdefghijklmnopqrstuvwxyz")
+
+pub spec fn has_at(text: [u8], at: Int, byte: u8) -> Bool {
+  0 <= at < text.size and text[at] == byte
+}
+
+pub spec fn token_end(text: [u8], at: Int) -> Int fails Malformed {
+  claim if succeeds { 0 <= at < result <= text.size }
+
+  if not (0 <= at < text.size and tchar.has(text[at])) { fail Malformed {} }
+  text.skip(at, tchar)
+}
+
+// What a part of the text stands for, and where that part ends.
+pub spec data Value { bytes: List<u8>, end: Int }
+
+// A value is a token or a quoted string.
+pub spec fn value_at(text: [u8], at: Int) -> Value fails Malformed {
+  claim if succeeds { 0 <= at < result.end <= text.size }
+
+  if has_at(text, at, '"') { return rest_of_quoted(text, at + 1) }
+  end = token_end(text, at)
+  Value { bytes: text[at..end], end }
+}
+
+// The rest of a quoted string, up to its closing quote. A backslash stands for the byte after it.
+pub spec fn rest_of_quoted(text: [u8], at: Int) -> Value fails Malformed {
+  decreases text.size - at
+  claim if succeeds { 0 <= at < result.end <= text.size }
+
+  if has_at(text, at, '"') { return Value { bytes: [], end: at + 1 } }
+  literal = if has_at(text, at, '\\') { at + 1 } else { at }
+  if not (0 <= literal < text.size) or is_control(text[literal]) { fail Malformed {} }
+  rest = rest_of_quoted(text, literal + 1)
+  Value { bytes: [text[literal]] + rest.bytes, end: rest.end }
+}
+
+pub spec fn is_control(byte: u8) -> Bool { byte is 0..=8 | 10..=31 | 127 }
+
+// The splitter tracks quotes in its own way, and finds the same end for a quoted string.
+pub proof fn splitter_finds_the_same_end(text: [u8], at: Int) {
+  require 0 < at <= text.size and quoting_after(text[..at]) is :inside
+  decreases text.size - at
+
+  claim if rest_of_quoted(text, at) returns rest { closes_at(text, at - 1, rest.end) }
+
+  next = if has_at(text, at, '\\') { at + 2 } else { at + 1 }
+  if next <= text.size and not has_at(text, at, '"') { splitter_finds_the_same_end(text, next) }
+}
