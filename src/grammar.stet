@@ -12,8 +12,14 @@ pub spec data Malformed {}
 pub const tchar =
   ascii_set("!#$%&'*+-.^_`|~0123456789ABCDEFGHIJKLMNOPQRSTUVWXYZabcdefghijklmnopqrstuvwxyz")
 
+pub const whitespace = ascii_set("\t ")
+
 pub spec fn has_at(text: [u8], at: Int, byte: u8) -> Bool {
   0 <= at < text.size and text[at] == byte
+}
+
+pub spec fn blanks_end(text: [u8], at: Int) -> Int {
+  if 0 <= at <= text.size { text.skip(at, whitespace) } else { at }
 }
 
 pub spec fn token_end(text: [u8], at: Int) -> Int fails Malformed {
@@ -48,6 +54,24 @@ pub spec fn rest_of_quoted(text: [u8], at: Int) -> Value fails Malformed {
 }
 
 pub spec fn is_control(byte: u8) -> Bool { byte is 0..=8 | 10..=31 | 127 }
+
+// The name is in lower case, and so is the value of `charset`.
+pub spec data Parameter { name: List<u8>, value: List<u8>, end: Int }
+
+pub spec fn parameter_at(text: [u8], at: Int) -> Parameter fails Malformed {
+  claim if succeeds { 0 <= at < result.end <= text.size }
+
+  name_end = token_end(text, at)
+  name = text[at..name_end].lower_ascii()
+  equals = blanks_end(text, name_end)
+  if not has_at(text, equals, '=') { fail Malformed {} }
+  value = value_at(text, blanks_end(text, equals + 1))
+  Parameter {
+    name,
+    value: if name == "charset" { value.bytes.lower_ascii() } else { value.bytes },
+    end: value.end,
+  }
+}
 
 // The splitter tracks quotes in its own way, and finds the same end for a quoted string.
 pub proof fn splitter_finds_the_same_end(text: [u8], at: Int) {

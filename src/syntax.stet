@@ -72,8 +72,14 @@ pub fn parse_item(text: Str) -> Item {
 fn read_parameter(edit scanner: Scanner, edit item: Item) {
   proved require is_in_step(scanner)
 
+  spec text = old scanner.text.bytes
+  spec written = grammar.parameter_at(text, old scanner.offset())
+
   claim scanner.remaining() <= old scanner.remaining()
-  claim if succeeds { is_in_step(scanner) }
+  claim succeeds == (written succeeds and can_add(old item, written))
+  claim if succeeds {
+    is_at(scanner, text, written.end) and is_added(old item, written, item)
+  }
 
   conflict = error_here(scanner, :conflicting_parameter)
   name = read_token(edit scanner, :expected_parameter).lower_ascii()
@@ -184,4 +190,27 @@ spec fn is_in_step(scanner: Scanner) -> Bool {
 
 spec fn is_at(scanner: Scanner, text: [u8], at: Int) -> Bool {
   scanner.text.bytes == text and scanner.offset() == at and is_in_step(scanner)
+}
+
+spec fn can_add(item: Item, new: grammar.Parameter) -> Bool {
+  if new.name == "q" {
+    weights.spelled_by(new.value) is some(weight) and (item.weight is none or item.weight == weight)
+  } else {
+    if item.parameters.get(new.name) is some(earlier) { earlier.bytes == new.value }
+  }
+}
+
+spec fn is_added(before: Item, new: grammar.Parameter, after: Item) -> Bool {
+  identical(after, Item { ..before, parameters: after.parameters, weight: after.weight })
+    and if new.name == "q" {
+      after.weight == weights.spelled_by(new.value)
+        and identical(after.parameters, before.parameters)
+    } else {
+      after.weight == before.weight
+        and after.parameters.get(new.name) is some(value)
+        and value.bytes == new.value
+        and every other: Text {
+          other.bytes == new.name or after.parameters.get(other) == before.parameters.get(other)
+        }
+    }
 }

@@ -13,6 +13,8 @@ pub fn parse(text: [u8]) -> Weight? {
     none => every weight in 0..=1000 { not spells(text, weight) }
   }
 
+  claim result == spelled_by(text)
+
   (whole, after_point) = text.cut('.')
   fraction = after_point else ""
   if whole.is_empty() and fraction.is_empty() { return none }
@@ -45,6 +47,14 @@ pub fn parse(text: [u8]) -> Weight? {
 // Writes the shortest decimal that RFC 9110 allows, such as "0.5" or "1".
 pub fn format(weight: Weight) -> Text {
   "{weight / full}.{(weight % full).zero_pad(3)}".without_trailing_zeros()
+}
+
+// The one weight that `text` spells, if there is one.
+pub spec fn spelled_by(text: [u8]) -> Int? {
+  claim if result is some(weight) { 0 <= weight <= 1000 }
+  claim every weight in 0..=1000 { spells(text, weight) == (result == weight) }
+
+  range_list(0, 1001).find_where(weight => spells(text, weight))
 }
 
 // Whether `text` is a decimal number whose value is exactly this many thousandths.
