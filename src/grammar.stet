@@ -5,6 +5,7 @@
 // Each function takes a whole entry, and the position of the part that it describes.
 
 import ./entries { closes_at, quoting_after }
+import ./weights
 
 pub spec data Malformed {}
 
@@ -70,6 +71,77 @@ pub spec fn parameter_at(text: [u8], at: Int) -> Parameter fails Malformed {
     name,
     value: if name == "charset" { value.bytes.lower_ascii() } else { value.bytes },
     end: value.end,
+  }
+}
+
+// All the parameters from `at` to the end. Each follows a semicolon, and an empty one is left out.
+pub spec fn parameters_from(text: [u8], at: Int) -> List<Parameter> fails Malformed {
+  decreases text.size - at
+
+  if at == text.size { return [] }
+  if not has_at(text, at, ';') { fail Malformed {} }
+  start = blanks_end(text, at + 1)
+  if start == text.size or has_at(text, start, ';') { return parameters_from(text, start) }
+  first = parameter_at(text, start)
+  [first] + parameters_from(text, blanks_end(text, first.end))
+}
+
+// The names are in lower case. The parameters are as they were written, with any `q` and repeats.
+pub spec data Item { main_type: List<u8>, subtype: List<u8>?, parameters: List<Parameter> }
+
+pub spec fn item_of(text: [u8]) -> Item fails Malformed {
+  start = blanks_end(text, 0)
+  slash = token_end(text, start)
+  end = if has_at(text, slash, '/') { token_end(text, slash + 1) } else { slash }
+  parameters = parameters_from(text, blanks_end(text, end))
+  if not is_consistent(parameters) { fail Malformed {} }
+  Item {
+    main_type: text[start..slash].lower_ascii(),
+    subtype: if end > slash { text[slash + 1..end].lower_ascii() } else { none },
+    parameters,
+  }
+}
+
+// Whether each `q` is a weight, and no name is given two meanings.
+pub spec fn is_consistent(written: [Parameter]) -> Bool {
+  every a in written {
+    every b in written {
+      if a.name == b.name { agree(a, b) }
+    }
+  }
+}
+
+pub spec fn agree(a: Parameter, b: Parameter) -> Bool {
+  if a.name == "q" {
+    weights.spelled_by(a.value) is some(weight) and weights.spelled_by(b.value) == weight
+  } else {
+    a.value == b.value
+  }
+}
+
+// Whether a Map has all the written parameters but `q`, and no others.
+pub spec fn has_parameters(written: [Parameter], parameters: Map<Text, Text>) -> Bool {
+  (every each in written {
+    each.name == "q" or look_up(parameters, each.name) == each.value
+  })
+    and every name, _ in parameters {
+      name != "q" and any each in written { each.name == name.bytes }
+    }
+}
+
+// This is `get`, for bytes that may not fit in a Text.
+pub spec fn look_up(parameters: Map<Text, Text>, name: [u8]) -> [u8]? {
+  if not (is_utf8(name) and name.size <= Size.max_items()) { return none }
+  (try parameters.get(name)).bytes
+}
+
+// Whether `weight` is what each `q` spells, or none if there's no `q`.
+pub spec fn has_weight(written: [Parameter], weight: Int?) -> Bool {
+  match weight {
+    none => every each in written { each.name != "q" }
+    some(thousandths) => (any each in written { each.name == "q" }) and every each in written {
+      if each.name == "q" { weights.spelled_by(each.value) == thousandths }
+    }
   }
 }
 

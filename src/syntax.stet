@@ -1,6 +1,8 @@
 // The syntax that a media type shares with an entry of a preference list: a name, and then
 // parameters (RFC 9110, section 5.6). This module doesn't know what a wildcard means.
 
+part syntax_proofs
+
 import scan { Scanner }
 import ./entries { closes_at, quoting_after }
 import ./grammar
@@ -43,6 +45,16 @@ pub fn is_blank(text: Str) -> Bool { text.trim_chars(blanks).is_empty() }
 
 // Reads the whole of `text` as one item, such as `text/html; level="1"; q=0.5`.
 pub fn parse_item(text: Str) -> Item {
+  spec written = grammar.item_of(text)
+
+  claim succeeds == (written succeeds)
+  claim if succeeds {
+    result.main_type.bytes == written.main_type
+      and result.subtype == written.subtype
+      and grammar.has_parameters(written.parameters, result.parameters)
+      and grammar.has_weight(written.parameters, result.weight)
+  }
+
   var scanner = scan.new(text)
   scanner.skip_while(blanks)
   offset = scanner.offset()
@@ -53,19 +65,54 @@ pub fn parse_item(text: Str) -> Item {
   }
 
   scanner.skip_while(blanks)
+  read_parameters(edit scanner, edit item)
+  item
+}
+
+// Reads all that follows the name, into an item that has only a name.
+fn read_parameters(edit scanner: Scanner, edit item: Item) {
+  proved require is_in_step(scanner) and item.parameters.is_empty() and item.weight is none
+
+  spec text = old scanner.text.bytes
+  spec written = grammar.parameters_from(text, old scanner.offset())
+
+  claim succeeds == (written succeeds and grammar.is_consistent(written))
+  claim if succeeds { holds(item, written) and has_same_name(item, old item) }
+
+  spec var done = List<grammar.Parameter>()
   while scanner.eat(";") {
-    invariant is_in_step(scanner)
+    spec rest = grammar.parameters_from(text, scanner.offset())
+
+    invariant is_at(scanner, text, scanner.offset())
+    invariant (written succeeds) == (rest succeeds)
+    invariant if written succeeds { written == done + rest }
+    invariant holds(item, done) and has_same_name(item, old item)
 
     scanner.skip_while(blanks)
 
     // RFC 9110 allows an empty parameter, as in "text/html;".
     if scanner.peek_byte() is none | some(';') { continue }
+    spec before = item
+    spec start = scanner.offset()
+    prove if written succeeds and grammar.is_consistent(written) {
+      can_add(item, grammar.parameter_at(text, start))
+    } by {
+      spec new = grammar.parameter_at(text, start)
+      consistent_can_be_added(
+        item,
+        done,
+        new,
+        grammar.parameters_from(text, grammar.blanks_end(text, new.end)),
+      )
+    }
+
     read_parameter(edit scanner, edit item)
+    proof holds_one_more(before, done, grammar.parameter_at(text, start), item)
+    spec done += [grammar.parameter_at(text, start)]
     scanner.skip_while(blanks)
   }
 
   if not scanner.is_at_end() { fail error_here(scanner, :expected_semicolon) }
-  item
 }
 
 // Two values for one name are refused, since other readers disagree about which of them counts.
@@ -181,36 +228,4 @@ fn format_value(value: Str) -> Text {
   if not value.is_empty() and value.bytes.all(byte => token_characters.has(byte)) { return value }
   escaped = value.replace(`\`, `\\`).replace(`"`, `\"`)
   "\"{escaped}\""
-}
-
-// A Scanner's own type doesn't say that `rest` is the end of `text`.
-spec fn is_in_step(scanner: Scanner) -> Bool {
-  scanner.rest.bytes == scanner.text.bytes[scanner.offset()..]
-}
-
-spec fn is_at(scanner: Scanner, text: [u8], at: Int) -> Bool {
-  scanner.text.bytes == text and scanner.offset() == at and is_in_step(scanner)
-}
-
-spec fn can_add(item: Item, new: grammar.Parameter) -> Bool {
-  if new.name == "q" {
-    weights.spelled_by(new.value) is some(weight) and (item.weight is none or item.weight == weight)
-  } else {
-    if item.parameters.get(new.name) is some(earlier) { earlier.bytes == new.value }
-  }
-}
-
-spec fn is_added(before: Item, new: grammar.Parameter, after: Item) -> Bool {
-  identical(after, Item { ..before, parameters: after.parameters, weight: after.weight })
-    and if new.name == "q" {
-      after.weight == weights.spelled_by(new.value)
-        and identical(after.parameters, before.parameters)
-    } else {
-      after.weight == before.weight
-        and after.parameters.get(new.name) is some(value)
-        and value.bytes == new.value
-        and every other: Text {
-          other.bytes == new.name or after.parameters.get(other) == before.parameters.get(other)
-        }
-    }
 }
