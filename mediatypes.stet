@@ -6,6 +6,7 @@ pub module
 part src/media_type, src/preference, src/matching, src/ranking
 
 import ./src/entries
+import ./src/grammar
 import ./src/syntax
 import ./src/weights
 

@@ -13,6 +13,9 @@ pub type MediaType {
 // Reads a type that a program offers, or the value of a Content-Type header.
 pub fn MediaType.parse(text: Str) -> MediaType fails ParseError {
   claim terminates
+  claim succeeds == is_media_type(text)
+  claim if succeeds { spells_media_type(text, result) }
+  claim if fails ParseError { offset: at, .. } { at <= text.size }
 
   syntax.Item { offset, main_type, subtype, parameters, weight } = syntax.parse_item(text)
   name = subtype else fail ParseError { problem: :expected_type, offset }
@@ -45,4 +48,19 @@ MediaType is Shown {
   fn text(self) -> Text {
     "{@main_type}/{@subtype}{syntax.format_parameters(@parameters)}"
   }
+}
+
+pub spec fn is_media_type(text: [u8]) -> Bool {
+  grammar.item_of(text) returns item
+    and item.subtype is some(subtype)
+    and not item.main_type.has('*')
+    and not subtype.has('*')
+    and grammar.has_weight(item.parameters, none)
+}
+
+pub spec fn spells_media_type(text: [u8], media: MediaType) -> Bool {
+  grammar.item_of(text) returns item
+    and item.main_type == media.main_type.bytes
+    and item.subtype == media.subtype.bytes
+    and grammar.has_parameters(item.parameters, media.parameters)
 }

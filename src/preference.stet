@@ -35,6 +35,8 @@ pub fn parse_preferences(text: Str) -> List<Preference> fails ParseError {
 }
 
 fn parse_preference(text: Str) -> Preference {
+  claim succeeds == is_preference(text)
+  claim if succeeds { spells_preference(text, result) }
   claim if fails ParseError { offset: at, .. } { at <= text.size }
 
   syntax.Item { offset, main_type, subtype, parameters, weight } = syntax.parse_item(text)
@@ -81,4 +83,45 @@ Preference is Shown {
     if @weight != weights.full { text.add(";q={weights.format(@weight)}") }
     text
   }
+}
+
+// Whether an entry is well formed, and has a `*` only in the forms that README.md lists, or alone.
+pub spec fn is_preference(text: [u8]) -> Bool {
+  item = grammar.item_of(text) catch _ { return false }
+  subtype = item.subtype else return item.main_type == "*"
+  is_pattern = subtype == "*" or is_suffix_pattern(subtype)
+  if item.main_type.has('*') {
+    item.main_type == "*" and is_pattern
+  } else {
+    is_pattern or not subtype.has('*')
+  }
+}
+
+pub spec fn is_suffix_pattern(subtype: [u8]) -> Bool {
+  subtype.size > 2
+    and subtype[..2] == "*+"
+    and not subtype[2..].has('*')
+    and not subtype[2..].has('+')
+}
+
+// Whether each part of a preference is what the entry's text says. With no `q`, the weight is 1000.
+pub spec fn spells_preference(text: [u8], preference: Preference) -> Bool {
+  item = grammar.item_of(text) catch _ { return false }
+  has_main_type = match preference.main_type {
+    none => item.main_type == "*"
+    some(name) => item.main_type == name.bytes and not name.bytes.has('*')
+  }
+
+  has_subtype = match preference.subtype {
+    :wildcard => item.subtype is none or item.subtype == "*".bytes
+    :with_suffix(suffix) => item.subtype == "*+".bytes + suffix.bytes
+    :exactly(name) => item.subtype == name.bytes and not name.bytes.has('*')
+  }
+
+  has_weight = grammar.has_weight(item.parameters, preference.weight)
+    or (grammar.has_weight(item.parameters, none) and preference.weight == 1000)
+  has_main_type
+    and has_subtype
+    and has_weight
+    and grammar.has_parameters(item.parameters, preference.parameters)
 }

@@ -55,6 +55,9 @@ pub fn parse_item(text: Str) -> Item {
       and grammar.has_weight(written.parameters, result.weight)
   }
 
+  claim if succeeds { result.offset <= text.size }
+  claim if fails ParseError { offset: at, .. } { at <= text.size }
+
   var scanner = scan.new(text)
   scanner.skip_while(blanks)
   offset = scanner.offset()
@@ -78,6 +81,7 @@ fn read_parameters(edit scanner: Scanner, edit item: Item) {
 
   claim succeeds == (written succeeds and grammar.is_consistent(written))
   claim if succeeds { holds(item, written) and has_same_name(item, old item) }
+  claim if fails ParseError { offset, .. } { offset <= text.size }
 
   spec var done = List<grammar.Parameter>()
   while scanner.eat(";") {
@@ -128,6 +132,8 @@ fn read_parameter(edit scanner: Scanner, edit item: Item) {
     is_at(scanner, text, written.end) and is_added(old item, written, item)
   }
 
+  claim if fails ParseError { offset, .. } { offset <= text.size }
+
   conflict = error_here(scanner, :conflicting_parameter)
   name = read_token(edit scanner, :expected_parameter).lower_ascii()
   scanner.skip_while(blanks)
@@ -161,6 +167,8 @@ fn read_value(edit scanner: Scanner) -> Text {
   claim if succeeds {
     result.bytes == written.bytes and is_at(scanner, text, written.end)
   }
+
+  claim if fails ParseError { offset: at, .. } { at <= text.size }
 
   // A quoted value ends just where the splitter takes it to end.
   claim if succeeds and text[start] == '"' and quoting_after(text[..start]) is :outside {
@@ -203,6 +211,8 @@ fn read_token(edit scanner: Scanner, if_missing: Problem) -> Str {
     is_at(scanner, text, grammar.token_end(text, start))
       and result.bytes == text[start..scanner.offset()]
   }
+
+  claim if fails ParseError { offset, .. } { offset <= text.size }
 
   token = scanner.eat_while(token_characters)
   if token.is_empty() { fail error_here(scanner, if_missing) }
