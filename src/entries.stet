@@ -11,6 +11,7 @@ pub fn cut_first(list: Str) -> (Str, Str?) {
   }
 
   claim every at in 0..result.0.size { not is_separator(list, at) }
+  claim result.0.size == first_end(list)
 
   var is_quoted = false, is_escaped = false
   for at, byte in list.bytes {
@@ -67,6 +68,14 @@ pub spec fn quoting_after(text: [u8]) -> Quoting {
 
 pub spec fn is_separator(list: [u8], at: Int) -> Bool {
   0 <= at < list.size and list[at] == ',' and quoting_after(list[..at]) is :outside
+}
+
+// Where the first piece of a list ends.
+pub spec fn first_end(list: [u8]) -> Int {
+  claim 0 <= result <= list.size and (result == list.size or is_separator(list, result))
+  claim every at in 0..result { not is_separator(list, at) }
+
+  range_list(0, list.size).find_where(at => is_separator(list, at)) else list.size
 }
 
 // Whether the splitter, once it has opened a quote at `opening`, first leaves it just before `end`.

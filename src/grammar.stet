@@ -4,7 +4,7 @@
 //
 // Each function takes a whole entry, and the position of the part that it describes.
 
-import ./entries { closes_at, quoting_after }
+import ./entries { closes_at, first_end, quoting_after }
 import ./weights
 
 pub spec data Malformed {}
@@ -143,6 +143,19 @@ pub spec fn has_weight(written: [Parameter], weight: Int?) -> Bool {
       if each.name == "q" { weights.spelled_by(each.value) == thousandths }
     }
   }
+}
+
+// The pieces of a list between its commas that are outside quotes, apart from those that are blank.
+pub spec fn entries_of(list: [u8]) -> List<List<u8>> {
+  decreases list.size
+
+  end = first_end(list)
+  first: List<List<u8>> = if is_blank(list[..end]) { [] } else { [list[..end]] }
+  if end < list.size { first + entries_of(list[end + 1..]) } else { first }
+}
+
+pub spec fn is_blank(text: [u8]) -> Bool {
+  every byte in text { byte == ' ' or byte == '\t' }
 }
 
 // The splitter tracks quotes in its own way, and finds the same end for a quoted string.

@@ -16,18 +16,29 @@ pub type SubtypePattern = wildcard | with_suffix(Text) | exactly(Text)
 //
 // One malformed entry fails the whole list, since it may have been the one that said `q=0`.
 pub fn parse_preferences(text: Str) -> List<Preference> fails ParseError {
+  spec written = grammar.entries_of(text)
+
   claim terminates
+  claim succeeds == every entry in written { is_preference(entry) }
+  claim if succeeds { spell_preferences(written, result) }
   claim if fails ParseError { offset, .. } { offset <= text.size }
 
   var preferences = List<Preference>(), remaining = text
+  spec var done = List<List<u8>>()
   loop {
+    invariant written == done + grammar.entries_of(remaining)
+    invariant spell_preferences(done, preferences)
+    invariant every entry in done { is_preference(entry) }
+
     (entry, rest) = entries.cut_first(remaining)
     if not syntax.is_blank(entry) {
+      prove done.size < written.size and written[done.size] == entry.bytes
       preference = parse_preference(entry) catch error {
         fail ParseError { ..error, offset: text.size - remaining.size + error.offset }
       }
 
       preferences.push(preference)
+      spec done += [entry.bytes]
     }
 
     remaining = rest else return preferences
@@ -87,6 +98,8 @@ Preference is Shown {
 
 // Whether an entry is well formed, and has a `*` only in the forms that README.md lists, or alone.
 pub spec fn is_preference(text: [u8]) -> Bool {
+  opaque
+
   item = grammar.item_of(text) catch _ { return false }
   subtype = item.subtype else return item.main_type == "*"
   is_pattern = subtype == "*" or is_suffix_pattern(subtype)
@@ -104,8 +117,16 @@ pub spec fn is_suffix_pattern(subtype: [u8]) -> Bool {
     and not subtype[2..].has('+')
 }
 
+// Whether there's one preference for each entry, in the same order.
+pub spec fn spell_preferences(written: [List<u8>], preferences: [Preference]) -> Bool {
+  preferences.size == written.size
+    and every index, preference in preferences { spells_preference(written[index], preference) }
+}
+
 // Whether each part of a preference is what the entry's text says. With no `q`, the weight is 1000.
 pub spec fn spells_preference(text: [u8], preference: Preference) -> Bool {
+  opaque
+
   item = grammar.item_of(text) catch _ { return false }
   has_main_type = match preference.main_type {
     none => item.main_type == "*"

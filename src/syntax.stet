@@ -41,7 +41,11 @@ const blanks = ascii_set(" \t")
 const token_characters =
   ascii_set_where(c => { c.is_letter() or c.is_digit() or "!#$%&'*+-.^_`|~".has(c) })
 
-pub fn is_blank(text: Str) -> Bool { text.trim_chars(blanks).is_empty() }
+pub fn is_blank(text: Str) -> Bool {
+  claim result == grammar.is_blank(text)
+
+  text.trim_chars(blanks).is_empty()
+}
 
 // Reads the whole of `text` as one item, such as `text/html; level="1"; q=0.5`.
 pub fn parse_item(text: Str) -> Item {
