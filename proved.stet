@@ -1,7 +1,10 @@
 // What a client can rely on, said without the rules for specificity. This file is only here for
 // its proofs, and the package's users can't import it.
 
-import ./mediatypes { MediaType, Preference, covers, decides, rank }
+import ./mediatypes {
+  MediaType, Preference, covers, decides, is_preference, parse_preferences, rank, spells_preference,
+}
+import ./src/grammar
 
 // The chosen format is one of the offers, and the client asked for it with a weight above zero.
 pub proof fn only_what_was_asked_for(preferences: [Preference], offers: [MediaType]) {
@@ -57,6 +60,18 @@ pub proof fn nothing_beats_the_best(
     and if best.preference.weight == preferences[entry].weight { best.offer_index <= rival }
 
   is_listed(preferences, offers, rival)
+}
+
+// Putting a good entry in front of a good list adds that one preference, whatever the entry quotes.
+pub proof fn an_entry_is_never_split(entry: Str, rest: Str, list: Str) {
+  require is_preference(entry) and list.bytes == entry.bytes + [','] + rest.bytes
+
+  claim if parse_preferences(rest) returns others {
+    parse_preferences(list).size == others.size + 1
+      and spells_preference(entry, parse_preferences(list)[0])
+  }
+
+  grammar.entry_stays_whole(entry, rest)
 }
 
 // `rank` claims that each offer is counted once. This turns that count into an item of a list.

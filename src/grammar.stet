@@ -4,7 +4,9 @@
 //
 // Each function takes a whole entry, and the position of the part that it describes.
 
-import ./entries { closes_at, first_end, quoting_after }
+part grammar_proofs
+
+import ./entries { closes_at, first_end, is_separator, quoting_after }
 import ./weights
 
 pub spec data Malformed {}
@@ -156,15 +158,4 @@ pub spec fn entries_of(list: [u8]) -> List<List<u8>> {
 
 pub spec fn is_blank(text: [u8]) -> Bool {
   every byte in text { byte == ' ' or byte == '\t' }
-}
-
-// The splitter tracks quotes in its own way, and finds the same end for a quoted string.
-pub proof fn splitter_finds_the_same_end(text: [u8], at: Int) {
-  require 0 < at <= text.size and quoting_after(text[..at]) is :inside
-  decreases text.size - at
-
-  claim if rest_of_quoted(text, at) returns rest { closes_at(text, at - 1, rest.end) }
-
-  next = if has_at(text, at, '\\') { at + 2 } else { at + 1 }
-  if next <= text.size and not has_at(text, at, '"') { splitter_finds_the_same_end(text, next) }
 }
