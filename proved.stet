@@ -2,9 +2,11 @@
 // its proofs, and the package's users can't import it.
 
 import ./mediatypes {
-  MediaType, Preference, covers, decides, is_preference, parse_preferences, rank, spells_preference,
+  MediaType, Preference, covers, decides, is_preference, negotiate, parse_preferences, rank,
+  spells_preference,
 }
 import ./src/grammar
+import ./src/weights
 
 // The chosen format is one of the offers, and the client asked for it with a weight above zero.
 pub proof fn only_what_was_asked_for(preferences: [Preference], offers: [MediaType]) {
@@ -72,6 +74,35 @@ pub proof fn an_entry_is_never_split(entry: Str, rest: Str, list: Str) {
   }
 
   grammar.entry_stays_whole(entry, rest)
+}
+
+// An accepted offer has just the weight that's written in the entry that it names, so that entry
+// doesn't say `q=0` in any spelling.
+pub proof fn the_weight_is_what_was_written(list: Str, offers: [MediaType], place: Size) {
+  require negotiate(list, offers) returns ranking and place < ranking.accepted.size
+
+  spec choice = negotiate(list, offers).accepted[place]
+  spec entry = grammar.entries_of(list)[choice.preference_index]
+
+  claim every parameter in grammar.item_of(entry).parameters {
+    if parameter.name == "q" {
+      weights.spells(parameter.value, choice.preference.weight)
+        and not weights.spells(parameter.value, 0)
+    }
+  }
+}
+
+// A client whose whole list is `*/*` is never turned away, and gets the program's favorite.
+pub proof fn anything_gets_the_first_offer(offers: [MediaType]) {
+  require offers.size > 0
+
+  claim negotiate("*/*", offers).best() is some(choice) and choice.offer_index == 0
+
+  grammar.entry_stays_whole("*/*", [])
+  spec preferences = parse_preferences("*/*")
+  prove preferences.size == 1 and spells_preference("*/*", preferences[0])
+  prove preferences[0].weight == 1000 and covers(preferences[0], offers[0])
+  nothing_beats_the_best(preferences, offers, 0, 0)
 }
 
 // `rank` claims that each offer is counted once. This turns that count into an item of a list.
