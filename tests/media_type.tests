@@ -6,7 +6,7 @@ test "a media type is read into its parts" {
   expect media.suffix() == "json"
   expect media.parameters.keys() == ["profile", "v"]
   expect media.parameter("PROFILE") == `a, "B"; c\`
-  expect media.parameter("charset") is none
+  expect media.parameter(each("charset", " v", "")) is none
 }
 
 test "the suffix follows the last plus sign" {
@@ -34,6 +34,30 @@ test "a value other than a charset keeps its case" {
 test "a value is written with quotes only if it needs them" {
   media = MediaType.parse(`Text/Plain; a="x"; b=""; c="x y"; d="\"\\"; e="é"`)
   expect "{media}" == `text/plain;a=x;b="";c="x y";d="\"\\";e="é"`
+}
+
+// The RFC gives a token's characters twice. The parser and the grammar follow its list of those
+// that are allowed, so this follows its list of delimiters.
+test "a token is any visible ASCII but a delimiter, and all else is written in quotes" {
+  for code in 0..=255 {
+    byte = u8(code)
+    word = "x{Char(byte)}x"
+    is_token = '!' <= byte <= '~' and not `"(),/:;<=>?@[\]{}`.has(byte)
+    if is_token {
+      expect MediaType.parse("a/b;{word}={word}").parameter(word) == word
+    } else {
+      expect MediaType.parse("a/b;{word}=v") fails ParseError { problem: _, .. }
+    }
+
+    quoted = "a/b;v=\"x\\{Char(byte)}x\""
+    if byte is 0..=8 | 10..=31 | 127 {
+      expect MediaType.parse(quoted) fails ParseError { problem: :control_character, offset: 9 }
+    } else {
+      escape = if byte is '"' | '\\' { `\` } else { "" }
+      value = if is_token { word } else { "\"x{escape}{Char(byte)}x\"" }
+      expect "{MediaType.parse(quoted)}" == "a/b;v={value}"
+    }
+  }
 }
 
 test "any value without control characters survives quoting" (characters: List<Char>) {

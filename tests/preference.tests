@@ -22,6 +22,14 @@ test "q is the weight wherever it stands, and however it's spelled" {
   expect normalized(text) == ["a/b;c=d;q=0.25"]
 }
 
+test "every form of entry is written just as it was read" {
+  range = each("*/*", "a/*", "*/*+c", "a/*+c", "a/b", "a/b+c")
+  parameters = each("", ";d=e", `;d="";f=",\""`)
+  weight = each("", ";q=0", ";q=0.001", ";q=0.01", ";q=0.999")
+  entry = "{range}{parameters}{weight}"
+  expect normalized(entry) == [entry]
+}
+
 test "empty entries are passed over" {
   expect normalized(" , a/b,,\t,c/d ,") == ["a/b", "c/d"]
   expect normalized(each("", " ", ",")).is_empty()
