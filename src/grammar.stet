@@ -58,6 +58,15 @@ pub spec fn rest_of_quoted(text: [u8], at: Int) -> Value fails Malformed {
 
 pub spec fn is_control(byte: u8) -> Bool { byte is 0..=8 | 10..=31 | 127 }
 
+// Whether text has no line break, or any other ASCII control character but a tab.
+pub spec fn fits_header(text: [u8]) -> Bool {
+  every byte in text { not is_control(byte) }
+}
+
+pub spec fn parameters_fit_header(parameters: Map<Text, Text>) -> Bool {
+  every name, value in parameters { fits_header(name) and fits_header(value) }
+}
+
 // The name is in lower case, and so is the value of `charset`.
 pub spec data Parameter { name: List<u8>, value: List<u8>, end: Int }
 

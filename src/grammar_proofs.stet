@@ -1,9 +1,9 @@
-// A list is split before its entries are read, so two pieces of code follow its quotes. These
-// lemmas show that they agree.
+// What follows from the grammar: the splitter agrees with it, and it lets in no line break.
 
 part of grammar
 
-// A well-formed entry is never split, whatever it quotes, and never hides the comma after it.
+// A list is split before its entries are read, so two pieces of code follow its quotes. Still, a
+// well-formed entry is never split, whatever it quotes, and never hides the comma after it.
 pub proof fn entry_stays_whole(entry: [u8], rest: [u8]) {
   require item_of(entry) succeeds
 
@@ -101,4 +101,51 @@ proof fn item_is_unsplit(text: [u8]) {
   spec end = if has_at(text, slash, '/') { token_end(text, slash + 1) } else { slash }
   plain_run_is_unsplit(text, 0, blanks_end(text, end))
   parameters_are_unsplit(text, blanks_end(text, end))
+}
+
+// Nothing that's read from a well-formed item could start a new header when it's written out.
+pub proof fn item_fits_header(text: [u8]) {
+  claim if item_of(text) returns item {
+    fits_header(item.main_type)
+      and (if item.subtype is some(subtype) { fits_header(subtype) })
+      and all_fit_header(item.parameters)
+  }
+
+  if item_of(text) succeeds {
+    spec slash = token_end(text, blanks_end(text, 0))
+    spec end = if has_at(text, slash, '/') { token_end(text, slash + 1) } else { slash }
+    written_parameters_fit_header(text, blanks_end(text, end))
+  }
+}
+
+pub spec fn all_fit_header(written: [Parameter]) -> Bool {
+  every each in written { fits_header(each.name) and fits_header(each.value) }
+}
+
+proof fn written_parameters_fit_header(text: [u8], at: Int) {
+  require parameters_from(text, at) succeeds
+  decreases text.size - at
+
+  claim all_fit_header(parameters_from(text, at))
+
+  if at == text.size { return }
+  spec start = blanks_end(text, at + 1)
+  if start == text.size or has_at(text, start, ';') {
+    written_parameters_fit_header(text, start)
+  } else {
+    parameter_fits_header(text, start)
+    written_parameters_fit_header(text, blanks_end(text, parameter_at(text, start).end))
+  }
+}
+
+proof fn parameter_fits_header(text: [u8], at: Int) {
+  require parameter_at(text, at) succeeds
+
+  claim fits_header(parameter_at(text, at).name) and fits_header(parameter_at(text, at).value)
+
+  quoted_fits_header(text, blanks_end(text, blanks_end(text, token_end(text, at)) + 1) + 1)
+}
+
+proof fn quoted_fits_header(text: [u8], at: Int) {
+  claim if rest_of_quoted(text, at) returns rest { fits_header(rest.bytes) }
 }

@@ -9,6 +9,9 @@ pub type MediaType {
   pub readonly subtype: Text,  // This includes any suffix, as in "ld+json".
   pub readonly parameters: Map<Text, Text>,
 }
+  // A type may come from a client and be sent back, so it mustn't be able to start a new header.
+  claim grammar.fits_header(@main_type) and grammar.fits_header(@subtype)
+  claim grammar.parameters_fit_header(@parameters)
 
 // Reads a type that a program offers, or the value of a Content-Type header.
 pub fn MediaType.parse(text: Str) -> MediaType fails ParseError {
@@ -26,6 +29,7 @@ pub fn MediaType.parse(text: Str) -> MediaType fails ParseError {
   }
 
   if weight is not none { fail ParseError { problem: :misplaced_weight, offset } }
+  proof grammar.item_fits_header(text)
   MediaType { main_type, subtype: name, parameters }
 }
 
@@ -46,6 +50,8 @@ pub fn MediaType.parameter(self, name: Str) -> Str? { try @parameters.get(name.l
 // The text is fit for a Content-Type header, and parses back to the same value.
 MediaType is Shown {
   fn text(self) -> Text {
+    claim grammar.fits_header(result)
+
     "{@main_type}/{@subtype}{syntax.format_parameters(@parameters)}"
   }
 }

@@ -233,13 +233,19 @@ fn error_here(scanner: Scanner, problem: Problem) -> ParseError {
 
 // Writes each parameter as `;name=value`, with quotes only where they're needed.
 pub fn format_parameters(parameters: Map<Text, Text>) -> Text {
+  claim if grammar.parameters_fit_header(parameters) { grammar.fits_header(result) }
+
   var text = ""
   for name, value in parameters { text.add(";{name}={format_value(value)}") }
   text
 }
 
 fn format_value(value: Str) -> Text {
+  claim if grammar.fits_header(value) { grammar.fits_header(result) }
+
   if not value.is_empty() and value.bytes.all(byte => token_characters.has(byte)) { return value }
+  proof replacing_fits_header(value, `\`, `\\`)
+  proof replacing_fits_header(value.bytes.replace(`\`, `\\`), `"`, `\"`)
   escaped = value.replace(`\`, `\\`).replace(`"`, `\"`)
   "\"{escaped}\""
 }
