@@ -1,13 +1,13 @@
 // The package sets no limit on its input, so this gives it megabytes of each thing that can repeat.
 // Work that grew with the square of any of them wouldn't finish.
 
-import mediatypes { MediaType, negotiate, parse_preferences }
+import mediatypes { MediaType, ParseError, negotiate, parse_preferences }
 
 const repeats = 500_000
 
 data WrongAnswer { case: Text }
 
-fn run_case(name: Str, is_right: fn() -> Bool fails mediatypes.ParseError) {
+fn run_case(name: Str, is_right: fn() -> Bool fails ParseError) {
   start = Clock.monotonic()
   if not is_right() { fail WrongAnswer { case: name } }
   Console.print("{name}: {(Clock.monotonic() - start).ms()} ms")
@@ -27,6 +27,27 @@ fn main() {
     var entry = "text/html"
     for number in 0..repeats { entry.add(";p{number}=v") }
     negotiate(entry, [offers[0], MediaType.parse(entry)]).best()?.offer_index == 1
+  })
+
+  run_case("many empty and repeated parameters", () => {
+    entry = "a/b" + "; ;c=d;q=0.5".repeat(repeats)
+    parse_preferences(entry).map(preference => "{preference}") == ["a/b;c=d;q=0.5"]
+  })
+
+  run_case("long names and long runs of blanks", () => {
+    name = "a".repeat(repeats * 4)
+    blanks = " \t".repeat(repeats)
+    list = "{blanks}{name}/*+{name}{blanks};{blanks}{name}{blanks}={blanks}{name}{blanks}"
+    negotiate(list, [MediaType.parse("{name}/b+{name};{name}={name}")]).best()?.offer_index == 0
+  })
+
+  run_case("a quote that's never closed, late in a long list", () => {
+    good = "a/b,".repeat(repeats)
+    _ = parse_preferences("{good}a/b;c=\"{good}") catch error {
+      return error == ParseError { problem: :unclosed_quote, offset: good.size + 6 }
+    }
+
+    false
   })
 
   run_case("a long quoted value", () => {
