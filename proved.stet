@@ -101,7 +101,6 @@ pub proof fn anything_gets_the_first_offer(offers: [MediaType]) {
   grammar.entry_stays_whole("*/*", [])
   spec preferences = parse_preferences("*/*")
   prove preferences.size == 1 and spells_preference("*/*", preferences[0])
-  prove preferences[0].weight == 1000 and covers(preferences[0], offers[0])
   nothing_beats_the_best(preferences, offers, 0, 0)
 }
 

@@ -11,16 +11,9 @@ pub proof fn entry_stays_whole(entry: [u8], rest: [u8]) {
   claim entries_of(entry + [','] + rest) == [entry] + entries_of(rest)
 
   item_is_unsplit(entry)
-  spec list = entry + [','] + rest
-  prove every at in 0..=entry.size { list[..at] == entry[..at] }
-  prove is_separator(list, entry.size)
-  prove every at in 0..entry.size { not is_separator(list, at) } by {
-    prove not is_separator(entry, at)
-  }
 
-  prove first_end(list) == entry.size and first_end(entry) == entry.size
-  prove not is_blank(entry)
-  prove list[entry.size + 1..] == rest
+  // The entry leaves no quote open, so the first cut is at the comma that follows it.
+  prove first_end(entry + [','] + rest) == entry.size
 }
 
 // The splitter tracks quotes in its own way, and finds the same end for a quoted string.
@@ -58,6 +51,7 @@ proof fn value_is_unsplit(text: [u8], at: Int) {
   if text[at] == '"' {
     splitter_finds_the_same_end(text, at + 1)
   } else {
+    // A token has no quote or comma.
     plain_run_is_unsplit(text, at, token_end(text, at))
   }
 }
@@ -68,7 +62,6 @@ proof fn parameter_is_unsplit(text: [u8], at: Int) {
   claim is_unsplit(text, at, parameter_at(text, at).end)
 
   spec value_start = blanks_end(text, blanks_end(text, token_end(text, at)) + 1)
-  plain_run_is_unsplit(text, at, value_start)
   value_is_unsplit(text, value_start)
 }
 
@@ -81,7 +74,6 @@ proof fn parameters_are_unsplit(text: [u8], at: Int) {
 
   if at == text.size { return }
   spec start = blanks_end(text, at + 1)
-  plain_run_is_unsplit(text, at, start)
   if start == text.size or has_at(text, start, ';') {
     parameters_are_unsplit(text, start)
   } else {

@@ -32,7 +32,6 @@ pub fn parse_preferences(text: Str) -> List<Preference> fails ParseError {
 
     (entry, rest) = entries.cut_first(remaining)
     if not syntax.is_blank(entry) {
-      prove done.size < written.size and written[done.size] == entry.bytes
       preference = parse_preference(entry) catch error {
         fail ParseError { ..error, offset: text.size - remaining.size + error.offset }
       }

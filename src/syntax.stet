@@ -244,8 +244,6 @@ fn format_value(value: Str) -> Text {
   claim if grammar.fits_header(value) { grammar.fits_header(result) }
 
   if not value.is_empty() and value.bytes.all(byte => token_characters.has(byte)) { return value }
-  proof replacing_fits_header(value, `\`, `\\`)
-  proof replacing_fits_header(value.bytes.replace(`\`, `\\`), `"`, `\"`)
   escaped = value.replace(`\`, `\\`).replace(`"`, `\"`)
   "\"{escaped}\""
 }

@@ -72,21 +72,4 @@ proof fn holds_one_more(
   require holds(before, done) and can_add(before, new) and is_added(before, new, after)
 
   claim holds(after, done + [new])
-
-  prove (done + [new])[done.size] == new
-  prove grammar.is_consistent(done + [new])
-  prove grammar.has_weight(done + [new], after.weight)
-  prove grammar.has_parameters(done + [new], after.parameters)
-}
-
-proof fn replacing_fits_header(text: [u8], part: [u8], by: [u8]) {
-  decreases text.size
-
-  claim if grammar.fits_header(text) and grammar.fits_header(by) {
-    grammar.fits_header(text.replace(part, by))
-  }
-
-  if part.size > 0 and text.find_bytes(part) is some(at) {
-    replacing_fits_header(text[at + part.size..], part, by)
-  }
 }
