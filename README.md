@@ -46,16 +46,29 @@ Malformed text fails with a `ParseError`, which has a `problem` and a byte `offs
 There's no limit on a list's size. Parsing takes time in proportion to the text, and ranking compares each offer with each entry.
 
 ## What's proved
-For any parsed entries and offers:
-- Each accepted offer names its most specific matching entry, and that entry's weight is above zero. An offer is refused only if that entry's weight is zero, or no entry matches.
-- Each offer appears exactly once in a ranking. Accepted offers are heaviest first, with ties in your order, and `best()` is the first.
-- No wildcard brings back a format that the client refused by name. And if the client asked for an offer and never weighted it zero, there is a `best()`.
+Reading, for any text:
+- A list gives one preference for each piece that isn't blank, in order. Pieces are cut at the commas outside quotes, and nowhere else. The list is refused if any piece is malformed, and only then.
+- A quoted value ends just where the splitter takes it to end. So a well-formed entry is never split, and never hides the comma after it.
+- A media type or an entry is accepted just when it's well formed, and then has the names, wildcards and parameters that were written, and no others.
+- An entry's weight is exactly the thousandths that its `q` spells, or 1000 if it has none. A `q` is refused just when it isn't a decimal from 0 to 1 in whole thousandths, or differs from another in the same entry.
+- An error's offset is never past the end of the text.
 
-For any text:
-- The function that cuts an entry off a list cuts at the first comma outside quotes, and nowhere else.
+Ranking, for any entries and offers:
+- Each accepted offer names its deciding entry, which is the earliest of its most specific matches, and that entry's weight is above zero. An offer is refused only if that entry's weight is zero, or no entry matches. A suffix is what follows the subtype's last `+`, unless that's nothing.
+- Each offer appears exactly once in a ranking. Accepted offers are heaviest first, with ties in your order, and `best()` is the first.
+- If the client names a format, and each entry that names it has a weight of zero, no wildcard brings it back. And if some entry matches an offer, and none that does has a weight of zero, there is a `best()`.
+
+From end to end:
+- `negotiate` gives just what `rank` gives for the parsed list, or else the parser's error. So an accepted offer has the weight that's written in its entry, and `*/*` gets your first offer.
+- A printed MediaType has no line break, nor any other ASCII control character but a tab.
 - Parsing and `negotiate` always end, and nothing in the package panics, short of running out of memory.
 
+The proofs stop at their definitions. "Well formed" means the grammar in src/grammar.stet, with the rules for `*` and `q` in `is_preference` and `is_media_type`. That those say what RFC 9110 and NOTES.md say is only tested. The proofs also assume the claims of Stet's std and scan. No rule is left to a check at run time.
+
 ## What's only tested
-- Reading an entry's names, wildcards, parameters and weight, finding an offer's suffix, and printing. All 1,001 weights are tried.
-- The whole path from text to ranking, including the loop over a list's entries. It's compared with a plain model on generated lists.
-- Speed, on inputs of up to 15 MB (test/large.stet).
+- Which `problem` an error reports, and just where its `offset` points.
+- That a printed MediaType or Preference parses back to the same value, with its parameters in order. All 1,001 weights, every form of entry and every ASCII character in a value are tried.
+- `MediaType.parameter(name)`.
+- Speed, including that parsing takes time in proportion to the text. Inputs of up to 15 MB are tried (test/large.stet).
+
+The whole path from text to ranking is also compared with a plain model, on generated lists.
