@@ -1,15 +1,25 @@
 // The package sets no limit on its input, so this gives it megabytes of each thing that can repeat.
-// Work that grew with the square of any of them wouldn't finish.
+// Work that grew with the square of any of them would run out of time.
 
 import mediatypes { MediaType, ParseError, negotiate, parse_preferences }
+import tasks
 
 const repeats = 500_000
 
-data WrongAnswer { case: Text }
+// No case needs more than half a second. This is CPU time, so a busy machine doesn't use it up.
+const time_limit = 10s
 
-fn run_case(name: Str, is_right: fn() -> Bool fails ParseError) {
+data WrongAnswer { case: Text }
+data Stopped { case: Text, reason: Text }
+
+fn run_case(name: Str, is_right: concurrent fn() -> Bool fails ParseError) {
   start = Clock.monotonic()
-  if not is_right() { fail WrongAnswer { case: name } }
+  limits = tasks.Limits { cpu: :total(time_limit) }
+  was_right = tasks.isolated(limits: limits, is_right) catch tasks.StopReport(report) {
+    fail Stopped { case: name, reason: "{report}" }
+  }
+
+  if not was_right { fail WrongAnswer { case: name } }
   Console.print("{name}: {(Clock.monotonic() - start).ms()} ms")
 }
 
