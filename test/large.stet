@@ -76,6 +76,14 @@ fn main() {
     order == List.filled_by(half, n => 2 * n + 1) + List.filled_by(half, n => 2 * n)
   })
 
+  // An offer may come from a client too, as the Content-Type of an upload does.
+  run_case("many suffix entries, against long subtypes", () => {
+    name = "b".repeat(repeats * 10)
+    long = [MediaType.parse("a/{name}"), MediaType.parse("a/b+{name}")]
+    ranking = negotiate("*/*+x,".repeat(repeats) + "a/*", long)
+    ranking.accepted.map(choice => choice.preference_index) == [repeats, repeats]
+  })
+
   run_case("a browser's header, 100,000 times", () => {
     list = "text/html,application/xhtml+xml,application/xml;q=0.9,image/avif,image/webp,*/*;q=0.8"
     for _ in 0..100_000 {
