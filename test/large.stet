@@ -23,6 +23,31 @@ fn run_case(name: Str, is_right: concurrent fn() -> Bool fails ParseError) {
   Console.print("{name}: {(Clock.monotonic() - start).ms()} ms")
 }
 
+// An offer is compared with every entry, so no part of it may be read through for each one. This
+// tries each form of entry, matching and not, against an offer that's long in each of its parts.
+fn run_entries_against_long_offers() {
+  long = "z".repeat(repeats * 10)
+  parameters = List.filled_by(repeats, number => ";p{number}=v").join("")
+  texts: List<Text> = [
+    "a{long}/b+c;d=e",
+    "a/b{long};d=e",
+    "a/b{long}+c;d=e",
+    "a/b+c{long}c;d=e",
+    "a/b{"+c".repeat(repeats * 5)};d=e",
+    "a/b+c;d{long}=e",
+    "a/b+c;d=e{long}",
+    "a/b+c{parameters};d=e",
+  ]
+
+  offers = texts.map(text => MediaType.parse(text))
+  for entry in "*/* a/* x/* */*+c */*+x a/*+c a/b+c a/x */*;d=e */*;d=x */*;x=e".words() {
+    // The earliest of equal entries decides, so repeating one changes nothing.
+    run_case("many of {entry}, against long offers", () => {
+      negotiate("{entry},".repeat(repeats / 2), offers) == negotiate(entry, offers)
+    })
+  }
+}
+
 fn main() {
   offers = [MediaType.parse("text/html"), MediaType.parse("application/json")]
 
@@ -92,4 +117,6 @@ fn main() {
 
     true
   })
+
+  run_entries_against_long_offers()
 }
