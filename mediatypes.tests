@@ -16,6 +16,11 @@ test "a suffix isn't a subtype" {
   expect not matches(each("application/json", "application/ld"), "application/ld+json")
 }
 
+test "a suffix is all that follows the last plus sign" {
+  expect matches("*/*+x", each("a/b+x", "a/+x", "a/b++x", "a/b+y+x"))
+  expect not matches("*/*+x", each("a/x", "a/bx", "a/b+xx", "a/b+x+", "a/b+x+y", "a+/x"))
+}
+
 test "an offer needs each of the entry's parameters, and may have more" {
   offer = "text/html;charset=utf-8;v=a"
   expect matches(each("text/html", `text/html;V="a"`, "*/*;v=a;charset=UTF-8"), offer)

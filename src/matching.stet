@@ -6,9 +6,11 @@ pub fn Preference.matches(self, offer: MediaType) -> Bool {
   claim result == covers(self, offer)
 
   if @main_type is some(name) and name != offer.main_type { return false }
+
+  // This runs for every entry of a list, so it mustn't search the subtype, as `suffix()` does.
   subtype_matches = match @subtype {
     :wildcard => true
-    :with_suffix(suffix) => offer.suffix() == suffix[..]
+    :with_suffix(suffix) => offer.subtype.strip_suffix(suffix) is some(stem) and stem.ends_with("+")
     :exactly(name) => name == offer.subtype
   }
 

@@ -7,6 +7,8 @@ pub type Preference {
   pub readonly parameters: Map<Text, Text>,  // These don't include `q`.
   pub readonly weight: Weight,
 }
+  // This lets `matches` compare the end of a subtype, without searching it for its last plus sign.
+  claim if @subtype is :with_suffix(suffix) { not suffix.is_empty() and not suffix.has('+') }
 
 // What follows the slash: `*`, `*+json` or `html`.
 pub type SubtypePattern = wildcard | with_suffix(Text) | exactly(Text)
