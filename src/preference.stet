@@ -10,6 +10,11 @@ pub type Preference {
   // This lets `matches` compare the end of a subtype, without searching it for its last plus sign.
   claim if @subtype is :with_suffix(suffix) { not suffix.is_empty() and not suffix.has('+') }
 
+  // An entry comes from a client and may be logged or sent back, so it mustn't start a new line.
+  claim if @main_type is some(name) { grammar.fits_header(name) }
+  claim if @subtype is :with_suffix(name) | :exactly(name) { grammar.fits_header(name) }
+  claim grammar.parameters_fit_header(@parameters)
+
 // What follows the slash: `*`, `*+json` or `html`.
 pub type SubtypePattern = wildcard | with_suffix(Text) | exactly(Text)
 
@@ -64,6 +69,7 @@ fn parse_preference(text: Str) -> Preference {
   is_any_type = main_type == "*" and pattern is not :exactly(_)
   if main_type.has('*') and not is_any_type { fail misplaced_wildcard }
 
+  proof grammar.item_fits_header(text)
   Preference {
     main_type: if is_any_type { none } else { main_type },
     subtype: pattern,
@@ -85,6 +91,8 @@ fn parse_subtype_pattern(name: Str) -> SubtypePattern? {
 // The text parses back to the same value. It leaves out `q=1`.
 Preference is Shown {
   fn text(self) -> Text {
+    claim grammar.fits_header(result)
+
     subtype: Text = match @subtype {
       :wildcard => "*"
       :with_suffix(suffix) => "*+{suffix}"
