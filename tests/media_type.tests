@@ -102,7 +102,8 @@ test "a malformed type is refused, with the reason and the place" {
   ]
 
   (text, problem, offset) = cases[each(0..cases.size)]
-  expect MediaType.parse(text) fails ParseError { problem, offset }
+  indent = " \t".repeat(each(0, 1, 200))
+  expect MediaType.parse(indent + text) fails ParseError { problem, offset: indent.size + offset }
 }
 
 test "an error says what's wrong in words" {

@@ -66,6 +66,13 @@ test "one malformed entry fails the list, at its place in the whole text" {
   (entry, problem, offset) = cases[each(0..cases.size)]
   expect parse_preferences(entry) fails ParseError { problem, offset }
   expect parse_preferences("x/y, {entry}, x/z") fails ParseError { problem, offset: offset + 5 }
+
+  // The offset counts bytes, including those of blank entries and of the entry's own indent.
+  before = each("", " ,,", `x/y;v="é,\"😀",`) + " \t".repeat(each(0, 1, 200))
+  expect parse_preferences(before + entry) fails ParseError {
+    problem,
+    offset: before.size + offset,
+  }
 }
 
 // These are the characters that a reader could mistake for the end of a value or an entry.
