@@ -56,7 +56,8 @@ Reading, for any text:
 Ranking, for any entries and offers:
 - Each accepted offer names its deciding entry, which is the earliest of its most specific matches, and that entry's weight is above zero. An offer is refused only if that entry's weight is zero, or no entry matches. A suffix is what follows the subtype's last `+`, unless that's nothing.
 - Each offer appears exactly once in a ranking. Accepted offers are heaviest first, with ties in your order, and `best()` is the first.
-- If the client names a format, and each entry that names it has a weight of zero, no wildcard brings it back. And if some entry matches an offer, and none that does has a weight of zero, there is a `best()`.
+- If an entry without wildcards matches an offer, and each such entry has a weight of zero, no wildcard brings the offer back. The parameters have to match too, so `text/html;v=1;q=0, */*` accepts a plain text/html.
+- If some entry matches an offer, and none that does has a weight of zero, there is a `best()`.
 
 From end to end:
 - `negotiate` gives just what `rank` gives for the parsed list, or else the parser's error. So an accepted offer has the weight that's written in its entry, and `*/*` gets your first offer.

@@ -57,6 +57,11 @@ test "only the deciding entry's zero refuses an offer" {
     .is_empty()
 }
 
+test "a zero with a parameter refuses only the offers that have it" {
+  list = each("text/html;v=1;q=0, */*", "text/html;q=0;v=1, */*")
+  expect accepted(list, ["text/html;v=1", "text/html"]) == ["text/html by */*"]
+}
+
 test "an offer that no entry matches is refused, and no entry is named" {
   ranking = ranking_of(each("", "image/*"), ["text/html", "text/csv"])
   expect ranking.best() is none
