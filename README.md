@@ -61,7 +61,7 @@ Ranking, for any entries and offers:
 
 From end to end:
 - `negotiate` gives just what `rank` gives for the parsed list, or else the parser's error. So an accepted offer has the weight that's written in its entry, and `*/*` gets your first offer.
-- A printed MediaType has no line break, nor any other ASCII control character but a tab.
+- A printed MediaType or Preference has no CR or LF, nor any other ASCII control character but a tab. A quoted value keeps whatever isn't ASCII, including Unicode's line breaks, such as U+2028.
 - Parsing and `negotiate` always end, and nothing in the package panics, short of running out of memory.
 
 The proofs stop at their definitions. "Well formed" means the grammar in src/grammar.stet, with the rules for `*` and `q` in `is_preference` and `is_media_type`. That those say what RFC 9110 and NOTES.md say is only tested. The proofs also assume the claims of Stet's std and scan. No rule is left to a check at run time.
@@ -70,6 +70,6 @@ The proofs stop at their definitions. "Well formed" means the grammar in src/gra
 - Which `problem` an error reports, and just where its `offset` points.
 - That a printed MediaType or Preference parses back to the same value, with its parameters in order. All 1,001 weights, every form of entry and every ASCII character in a value are tried.
 - `MediaType.parameter(name)`.
-- Speed, including that parsing takes time in proportion to the text. Inputs of up to 15 MB are tried (test/large.stet).
+- Speed, including that parsing takes time in proportion to the text, and that a long offer doesn't slow its comparison with each entry. Inputs of up to 15 MB are tried, each with a time limit (test/large.stet).
 
 The whole path from text to ranking is also compared with a plain model, on generated lists.

@@ -10,7 +10,7 @@ pub type Preference {
   // This lets `matches` compare the end of a subtype, without searching it for its last plus sign.
   claim if @subtype is :with_suffix(suffix) { not suffix.is_empty() and not suffix.has('+') }
 
-  // An entry comes from a client and may be logged or sent back, so it mustn't start a new line.
+  // An entry comes from a client and may be sent back, so it mustn't be able to start a new header.
   claim if @main_type is some(name) { grammar.fits_header(name) }
   claim if @subtype is :with_suffix(name) | :exactly(name) { grammar.fits_header(name) }
   claim grammar.parameters_fit_header(@parameters)
