@@ -4,9 +4,11 @@
 pub module
 
 part src/media_type, src/preference, src/matching, src/ranking
+part src/variant
 
 import ./src/entries
 import ./src/grammar
+import ./src/names
 import ./src/syntax
 import ./src/weights
 

@@ -18,6 +18,8 @@ pub table Problem       | message: LogLine {
   invalid_weight        | "q must be from 0 to 1, in whole thousandths"
   misplaced_wildcard    | "a wildcard isn't allowed here"
   misplaced_weight      | "only a preference can have a q"
+  expected_language     | "expected a language tag, as in en-GB"
+  expected_coding       | "expected a coding, as in gzip"
 }
 
 pub data ParseError { problem: Problem, offset: Size }
@@ -45,6 +47,10 @@ pub fn is_blank(text: Str) -> Bool {
   claim result == grammar.is_blank(text)
 
   text.trim_chars(blanks).is_empty()
+}
+
+pub fn is_token(text: Str) -> Bool {
+  not text.is_empty() and text.bytes.all(byte => token_characters.has(byte))
 }
 
 // Reads the whole of `text` as one item, such as `text/html; level="1"; q=0.5`.
@@ -243,7 +249,7 @@ pub fn format_parameters(parameters: Map<Text, Text>) -> Text {
 fn format_value(value: Str) -> Text {
   claim if grammar.fits_header(value) { grammar.fits_header(result) }
 
-  if not value.is_empty() and value.bytes.all(byte => token_characters.has(byte)) { return value }
+  if is_token(value) { return value }
   escaped = value.replace(`\`, `\\`).replace(`"`, `\"`)
   "\"{escaped}\""
 }
