@@ -1,0 +1,38 @@
+import mediatypes { Variant, vary }
+
+test "Vary is empty if nothing differs" {
+  expect vary([]) == ""
+  expect vary([Variant.parse("text/html", "en")]) == ""
+  expect vary([Variant.parse("text/html;a=1;b=2", "en"), Variant.parse("TEXT/html;b=2;a=1", "EN")])
+    == ""
+}
+
+test "types that differ in any part vary by Accept" {
+  other = each("image/html;a=x", "text/csv;a=x", "text/html", "text/html;a=X", "text/html;a=x;b=y")
+  expect vary([Variant.parse("text/html;a=x"), Variant.parse(other)]) == "Accept"
+}
+
+test "having no language counts as a language" {
+  english = Variant.parse("text/html", "en")
+  expect vary([english, Variant.parse("text/html")]) == "Accept-Language"
+  expect vary([Variant.parse("text/html"), english]) == "Accept-Language"
+  expect vary([english, Variant.parse("text/html", "en-GB")]) == "Accept-Language"
+}
+
+test "even a lone gzipped variant varies by Accept-Encoding" {
+  expect vary([Variant.parse("text/html", coding: "gzip")]) == "Accept-Encoding"
+}
+
+test "the names keep their order, wherever the odd variant is" {
+  cases: List<(Variant, Str)> = [
+    (Variant.parse("a/c", "de"), "Accept, Accept-Language"),
+    (Variant.parse("a/c", "en", "br"), "Accept, Accept-Encoding"),
+    (Variant.parse("a/b", "de", "br"), "Accept-Language, Accept-Encoding"),
+    (Variant.parse("a/c", "de", "br"), "Accept, Accept-Language, Accept-Encoding"),
+  ]
+
+  (odd, value) = cases[each(0..cases.size)]
+  var variants = List.filled(3, Variant.parse("a/b", "en"))
+  variants[each(0..3)] = odd
+  expect vary(variants) == value
+}
