@@ -4,7 +4,7 @@
 pub module
 
 part src/media_type, src/preference, src/matching, src/ranking
-part src/variant, src/headers
+part src/variant, src/name_preference, src/headers
 
 import ./src/entries
 import ./src/grammar

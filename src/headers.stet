@@ -7,6 +7,69 @@ pub table Header  | field_name: Str {
   accept_encoding | "Accept-Encoding"
 }
 
+// A request's headers, each as its lines. A missing header has no lines, while one that's present
+// and empty has an empty line.
+pub data Headers {
+  accept: List<Text> = [],
+  accept_language: List<Text> = [],
+  accept_encoding: List<Text> = [],
+}
+
+// The entries of each header, in order, or none for a header that's missing.
+pub data ParsedHeaders {
+  accept: List<Preference>?,
+  accept_language: List<NamePreference>?,
+  accept_encoding: List<NamePreference>?,
+}
+
+// Where a header is malformed. Lines count from 0, and the offset is in bytes from the line's
+// start.
+pub data HeaderError { header: Header, line_index: Size, problem: Problem, offset: Size }
+
+// The message never repeats the client's text, so it's safe to log or to send back.
+HeaderError is Shown {
+  fn text(self) -> LogLine {
+    "{@problem.message} (at byte {@offset} of {@header.field_name} line {@line_index + 1})"
+  }
+}
+
+// Reads all three headers, and fails at the first malformed entry.
+pub fn Headers.parse(self) -> ParsedHeaders fails HeaderError {
+  ParsedHeaders {
+    accept: parse_lines(:accept, @accept, line => parse_preferences(line)),
+    accept_language: parse_accept_language(@accept_language),
+    accept_encoding: parse_accept_encoding(@accept_encoding),
+  }
+}
+
+fn parse_accept_language(lines: [Text]) -> List<NamePreference>? {
+  parse_lines(:accept_language, lines, line => parse_name_preferences(line, :language))
+}
+
+fn parse_accept_encoding(lines: [Text]) -> List<NamePreference>? {
+  parse_lines(:accept_encoding, lines, line => parse_name_preferences(line, :coding))
+}
+
+// The lines are read one by one. If they were joined, a quote could hide the next line's entries.
+fn parse_lines<Entry: Owned>(
+  header: Header,
+  lines: [Text],
+  parse_line: fn(Str) -> List<Entry> fails ParseError,
+) -> List<Entry>? {
+  if lines.is_empty() { return none }
+
+  var preferences = List<Entry>()
+  for line_index, line in lines {
+    more = parse_line(line) catch error {
+      fail HeaderError { header, line_index, problem: error.problem, offset: error.offset }
+    }
+
+    preferences.append(more)
+  }
+
+  preferences
+}
+
 // Returns the value for a response's Vary header, which may be empty. Pass all the variants that
 // are ranked, and not just those that one request accepts.
 pub fn vary(variants: [Variant]) -> Text {

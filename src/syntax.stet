@@ -20,6 +20,7 @@ pub table Problem       | message: LogLine {
   misplaced_weight      | "only a preference can have a q"
   expected_language     | "expected a language tag, as in en-GB"
   expected_coding       | "expected a coding, as in gzip"
+  misplaced_parameter   | "a language or a coding can have no parameter but q"
 }
 
 pub data ParseError { problem: Problem, offset: Size }
