@@ -4,11 +4,12 @@
 pub module
 
 part src/media_type, src/preference, src/matching, src/ranking
-part src/variant, src/name_preference, src/headers
+part src/variant, src/name_preference, src/headers, src/verdict, src/name_ranking
 
 import ./src/entries
 import ./src/grammar
 import ./src/names
+import ./src/order
 import ./src/syntax
 import ./src/weights
 

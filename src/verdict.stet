@@ -1,0 +1,73 @@
+part of mediatypes
+
+// An offer's standing in one header. A higher score is better, and zero is a refusal. There's room
+// between the weights for the offers that rank by something else.
+type Score = Int where 0 <= it < score_count
+
+const score_count = 2 * (weights.full + 1)
+const refused_score = 0
+
+// An offer that's accepted without an entry ranks below every weight.
+const lowest_score = 1
+
+// What one header says of an offer, and the entry that decided it, if any.
+data Verdict<Entry> { score: Score, preference: Entry? = none }
+
+fn score_of(weight: Weight) -> Score {
+  if weight == 0 { refused_score } else { 2 * weight + 1 }
+}
+
+fn judge_language(header: List<NamePreference>?, language: Language?) -> Verdict<NamePreference> {
+  preferences = header else return Verdict { score: lowest_score }
+  tag = language?.tag else return Verdict { score: lowest_score }
+
+  matched = find_longest_match(preferences, tag).map(index => preferences[index])
+  is_open = if matched is some(entry) { entry.name is none and entry.weight > 0 } else { true }
+  if is_open and find_stand_in(preferences, tag) is some(index) {
+    // This ranks after a match of the same weight, and above any lighter entry.
+    stand_in = preferences[index]
+    return Verdict { score: 2 * stand_in.weight, preference: stand_in }
+  }
+
+  Verdict { score: score_of(matched?.weight else 0), preference: matched }
+}
+
+// Returns the position of the longest entry that matches a tag, and the earliest if several do.
+fn find_longest_match(preferences: [NamePreference], tag: Str) -> Size? {
+  var best: Size? = none, best_size = -1
+  for index, preference in preferences {
+    if preference.name is some(name) and name.value != tag and not extends(tag, name.value) {
+      continue
+    }
+
+    size = preference.name?.value.size else 0
+    if size > best_size {
+      best = index
+      best_size = size
+    }
+  }
+
+  best
+}
+
+// Returns the position of the heaviest entry that can stand in for a tag, as `en-GB` can for `en`,
+// and the earliest if several can.
+fn find_stand_in(preferences: [NamePreference], tag: Str) -> Size? {
+  var best: Size? = none, best_weight = 0
+  for index, preference in preferences {
+    if preference.weight > best_weight
+        and preference.name is some(name)
+        and extends(name.value, tag) {
+      best = index
+      best_weight = preference.weight
+    }
+  }
+
+  best
+}
+
+// Whether a tag begins with `prefix` and a hyphen. This runs for every entry of a list, so it
+// mustn't read further than the shorter of the two.
+fn extends(tag: Str, prefix: Str) -> Bool {
+  tag.get(prefix.size) == '-' and tag.starts_with(prefix)
+}

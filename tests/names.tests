@@ -1,0 +1,81 @@
+import mediatypes { HeaderError, Language, NameOutcome, NameRanking, negotiate_languages }
+
+fn describe<Offer: Shown>(outcomes: [NameOutcome<Offer>]) -> List<Text> {
+  outcomes.map(outcome => match outcome.preference {
+    some(entry) => "{outcome.offer} by {entry}"
+    none => "{outcome.offer}"
+  })
+}
+
+fn languages(lines: [Text], tags: Str = "en en-US en-GB eng") -> NameRanking<Language> {
+  negotiate_languages(lines, tags.words().map(tag => Language.parse(tag)))
+}
+
+test "en-GB serves en, after en-GB itself, but never en-US" {
+  ranking = languages(["en-GB"])
+  expect describe(ranking.accepted) == ["en-gb by en-gb", "en by en-gb"]
+  expect describe(ranking.refused) == ["en-us", "eng"]
+  expect ranking.best()?.offer_index == 2
+  expect ranking.refused.map(outcome => outcome.offer_index) == [1, 3]
+}
+
+test "the longest match decides" {
+  ranking = languages([each("en;q=0.5, en-US;q=0", "en-US;q=0, en;q=0.5")])
+  expect describe(ranking.accepted) == ["en by en;q=0.5", "en-gb by en;q=0.5"]
+  expect describe(ranking.refused) == ["en-us by en-us;q=0", "eng"]
+}
+
+test "a star is less specific than a tag of one letter" {
+  expect describe(languages(["*, x;q=0"], "x").refused) == ["x by x;q=0"]
+}
+
+test "the earlier of two equal matches decides" {
+  expect describe(languages(["en;q=0.1, EN, en;q=0"], "en").accepted) == ["en by en;q=0.1"]
+  expect describe(languages(["*;q=0", "*"], "en").refused) == ["en by *;q=0"]
+}
+
+test "nothing stands in against a zero" {
+  expect describe(languages(["en-GB, *;q=0"]).accepted) == ["en-gb by en-gb"]
+  expect describe(languages(["en-GB, en;q=0"]).accepted) == ["en-gb by en-gb"]
+}
+
+test "nothing stands in against a match by name, however light" {
+  expect describe(languages(["zh-Hant-TW, zh;q=0.1"], "zh-Hant").accepted)
+    == ["zh-hant by zh;q=0.1"]
+}
+
+test "an entry of weight zero doesn't stand in" {
+  expect describe(languages(["en-GB;q=0, *;q=0.3"]).accepted)
+    == ["en by *;q=0.3", "en-us by *;q=0.3", "eng by *;q=0.3"]
+  expect describe(languages(["en-GB;q=0"], "en").refused) == ["en"]
+}
+
+test "the heaviest entry stands in, and then the earliest" {
+  expect describe(languages(["en-AU;q=0.4, en-NZ;q=0.6, *;q=0.1"]).accepted)
+    == ["en by en-nz;q=0.6", "en-us by *;q=0.1", "en-gb by *;q=0.1", "eng by *;q=0.1"]
+  expect describe(languages(["en-NZ-x, en-AU"], "en").accepted) == ["en by en-nz-x"]
+}
+
+test "a stand-in decides even if the star is heavier" {
+  expect describe(languages(["*, en-GB;q=0.1"], "en de").accepted)
+    == ["de by *", "en by en-gb;q=0.1"]
+}
+
+test "a stand-in ranks between a match of its own weight and one that's a thousandth lighter" {
+  expect describe(languages(["en-GB;q=0.002, de;q=0.001, *;q=0.002"], "de en fr").accepted)
+    == ["fr by *;q=0.002", "en by en-gb;q=0.002", "de by de;q=0.001"]
+}
+
+test "a missing Accept-Language accepts every language, and an empty one accepts none" {
+  expect describe(languages([]).accepted) == ["en", "en-us", "en-gb", "eng"]
+  expect languages([""]).best() is none
+}
+
+test "a malformed Accept-Language fails, even with no offers" {
+  expect languages(["de", "fr, en_US"], "") fails HeaderError {
+    header: :accept_language,
+    line_index: 1,
+    problem: :expected_language,
+    offset: 4,
+  }
+}
