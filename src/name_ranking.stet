@@ -20,6 +20,12 @@ pub fn negotiate_languages(lines: [Text], offers: [Language]) -> NameRanking<Lan
   rank_names(offers, offers.map(offer => judge_language(header, offer)))
 }
 
+// Ranks codings alone, by the lines of Accept-Encoding. Pass no lines if the header is missing.
+pub fn negotiate_codings(lines: [Text], offers: [Coding]) -> NameRanking<Coding> fails HeaderError {
+  header = parse_accept_encoding(lines)
+  rank_names(offers, offers.map(offer => judge_coding(header, offer)))
+}
+
 fn rank_names<Offer: Copy + Owned>(
   offers: [Offer],
   verdicts: [Verdict<NamePreference>],

@@ -71,3 +71,16 @@ fn find_stand_in(preferences: [NamePreference], tag: Str) -> Size? {
 fn extends(tag: Str, prefix: Str) -> Bool {
   tag.get(prefix.size) == '-' and tag.starts_with(prefix)
 }
+
+fn judge_coding(header: List<NamePreference>?, coding: Coding) -> Verdict<NamePreference> {
+  preferences = header else return Verdict {
+    score: if coding.is_identity() { lowest_score + 1 } else { lowest_score },
+  }
+
+  named = preferences.find_where(entry => entry.name is some(name) and name.value == coding.name)
+  index = named
+    else preferences.find_where(entry => entry.name is none)
+    else return Verdict { score: if coding.is_identity() { lowest_score } else { refused_score } }
+
+  Verdict { score: score_of(preferences[index].weight), preference: preferences[index] }
+}

@@ -1,4 +1,6 @@
-import mediatypes { HeaderError, Language, NameOutcome, NameRanking, negotiate_languages }
+import mediatypes {
+  Coding, HeaderError, Language, NameOutcome, NameRanking, negotiate_codings, negotiate_languages,
+}
 
 fn describe<Offer: Shown>(outcomes: [NameOutcome<Offer>]) -> List<Text> {
   outcomes.map(outcome => match outcome.preference {
@@ -9,6 +11,10 @@ fn describe<Offer: Shown>(outcomes: [NameOutcome<Offer>]) -> List<Text> {
 
 fn languages(lines: [Text], tags: Str = "en en-US en-GB eng") -> NameRanking<Language> {
   negotiate_languages(lines, tags.words().map(tag => Language.parse(tag)))
+}
+
+fn codings(lines: [Text], names: Str = "identity gzip br") -> NameRanking<Coding> {
+  negotiate_codings(lines, names.words().map(name => Coding.parse(name)))
 }
 
 test "en-GB serves en, after en-GB itself, but never en-US" {
@@ -77,5 +83,40 @@ test "a malformed Accept-Language fails, even with no offers" {
     line_index: 1,
     problem: :expected_language,
     offset: 4,
+  }
+}
+
+test "identity is accepted below every weight, and no other coding is accepted unasked" {
+  ranking = codings(["br;q=0.001"])
+  expect describe(ranking.accepted) == ["br by br;q=0.001", "identity"]
+  expect describe(ranking.refused) == ["gzip"]
+  expect describe(codings([""]).accepted) == ["identity"]
+}
+
+test "the earliest entry that names a coding decides, or else the earliest star" {
+  expect describe(codings([each("*;q=0.5, br", "*;q=0.5, BR, *, br;q=0")]).accepted)
+    == ["br by br", "identity by *;q=0.5", "gzip by *;q=0.5"]
+}
+
+test "identity can be refused, by name or by a star" {
+  expect codings(["identity;q=0"]).best() is none
+  expect describe(codings(["identity;q=0"]).refused) == ["identity by identity;q=0", "gzip", "br"]
+  expect describe(codings(["*;q=0, br"]).refused) == ["identity by *;q=0", "gzip by *;q=0"]
+}
+
+test "a coding is only matched by its whole name" {
+  expect codings(["x, gzip-9"], "x-gzip gzip").best() is none
+}
+
+test "without Accept-Encoding, identity comes first and the other codings keep their order" {
+  expect describe(codings([], "gzip br identity").accepted) == ["identity", "gzip", "br"]
+}
+
+test "a malformed Accept-Encoding fails" {
+  expect codings(["gzip/9"]) fails HeaderError {
+    header: :accept_encoding,
+    line_index: 0,
+    problem: :expected_coding,
+    offset: 0,
   }
 }
