@@ -4,7 +4,8 @@
 pub module
 
 part src/media_type, src/preference, src/matching, src/ranking
-part src/variant, src/name_preference, src/headers, src/verdict, src/name_ranking
+part src/variant, src/name_preference, src/headers
+part src/verdict, src/name_ranking, src/variant_ranking
 
 import ./src/entries
 import ./src/grammar

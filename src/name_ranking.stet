@@ -32,7 +32,7 @@ fn rank_names<Offer: Copy + Owned>(
 ) -> NameRanking<Offer> {
   proved require offers.size == verdicts.size
 
-  positions = order.by_score(verdicts.map(verdict => u32(verdict.score)))
+  positions = order.by_score(verdicts.map(verdict => Size(verdict.score)))
   NameRanking {
     accepted: positions.accepted.map(index => outcome_at(index, offers, verdicts)),
     refused: positions.refused.map(index => outcome_at(index, offers, verdicts)),

@@ -13,8 +13,16 @@ const lowest_score = 1
 // What one header says of an offer, and the entry that decided it, if any.
 data Verdict<Entry> { score: Score, preference: Entry? = none }
 
+fn Verdict.is_refusal(self) -> Bool { @score == refused_score }
+
 fn score_of(weight: Weight) -> Score {
   if weight == 0 { refused_score } else { 2 * weight + 1 }
+}
+
+fn judge_type(header: List<Preference>?, media_type: MediaType) -> Verdict<Preference> {
+  preferences = header else return Verdict { score: lowest_score }
+  index = find_deciding_entry(preferences, media_type) else return Verdict { score: refused_score }
+  Verdict { score: score_of(preferences[index].weight), preference: preferences[index] }
 }
 
 fn judge_language(header: List<NamePreference>?, language: Language?) -> Verdict<NamePreference> {

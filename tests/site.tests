@@ -1,0 +1,139 @@
+import mediatypes { HeaderError, Headers, Variant, VariantRanking, negotiate_variants, vary }
+
+fn site() -> List<Variant> {
+  [
+    Variant.parse("text/html", "en"),
+    Variant.parse("text/html", "en", "gzip"),
+    Variant.parse("text/html", "de"),
+    Variant.parse("text/html", "de", "gzip"),
+    Variant.parse("application/json"),
+  ]
+}
+
+fn order(ranking: VariantRanking) -> List<Int> {
+  ranking.accepted.map(choice => Int(choice.variant_index))
+}
+
+fn show<Entry: Shown>(entry: Entry?) -> Text {
+  if entry is some(found) { "{found}" } else { "-" }
+}
+
+// Each accepted variant's position and its three deciding entries.
+fn choices(ranking: VariantRanking) -> List<Text> {
+  ranking.accepted.map(choice => {
+    "{choice.variant_index} {show(choice.type_preference)} {show(choice.language_preference)} "
+      + show(choice.coding_preference)
+  })
+}
+
+fn refusals(ranking: VariantRanking) -> List<Text> {
+  ranking.refused.map(refusal => {
+    reasons = refusal.reasons.map(reason => match reason {
+      :accept(entry) => "type {show(entry)}"
+      :accept_language(entry) => "language {show(entry)}"
+      :accept_encoding(entry) => "coding {show(entry)}"
+    })
+
+    "{refusal.variant_index} {reasons.join(", ")}"
+  })
+}
+
+test "a whole request gets one ranking, with each header's deciding entry" {
+  headers = Headers {
+    accept: ["text/html, */*;q=0.8"],
+    accept_language: ["de-CH, en;q=0.5"],
+    accept_encoding: ["gzip, br"],
+  }
+
+  ranking = negotiate_variants(headers, site())
+  expect choices(ranking) == [
+    "3 text/html de-ch gzip",
+    "2 text/html de-ch -",
+    "1 text/html en;q=0.5 gzip",
+    "0 text/html en;q=0.5 -",
+    "4 */*;q=0.8 - -",
+  ]
+
+  expect ranking.best()?.variant == site()[3] and ranking.refused.is_empty()
+  expect vary(site()) == "Accept, Accept-Language, Accept-Encoding"
+}
+
+test "missing headers refuse nothing and name no entry" {
+  expect choices(negotiate_variants(Headers {}, site()))
+    == ["0 - - -", "2 - - -", "4 - - -", "1 - - -", "3 - - -"]
+}
+
+test "empty headers match nothing" {
+  ranking = negotiate_variants(Headers { accept_language: [""], accept_encoding: [""] }, site())
+  expect choices(ranking) == ["4 - - -"]
+  expect refusals(ranking)
+    == ["0 language -", "1 language -, coding -", "2 language -", "3 language -, coding -"]
+  expect refusals(negotiate_variants(Headers { accept: [""] }, site()[3..]))
+    == ["0 type -", "1 type -"]
+}
+
+test "an earlier line's entry decides, and no language ranks below the lightest one" {
+  headers = Headers {
+    accept_language: ["en;q=0.001", "DE;q=0.002, en"],
+    accept_encoding: ["GZIP;q=0.001, identity"],
+  }
+
+  ranking = negotiate_variants(headers, site())
+  expect order(ranking) == [2, 3, 0, 1, 4]
+  expect choices(ranking)[2] == "0 - en;q=0.001 identity"
+}
+
+test "a refused variant gives every header that refused it" {
+  headers = Headers {
+    accept: ["text/*, application/json;q=0"],
+    accept_language: ["*, de;q=0"],
+    accept_encoding: ["gzip, *;q=0"],
+  }
+
+  ranking = negotiate_variants(headers, site())
+  expect order(ranking) == [1]
+  expect refusals(ranking) == [
+    "0 coding *;q=0",
+    "2 language de;q=0, coding *;q=0",
+    "3 language de;q=0",
+    "4 type application/json;q=0, coding *;q=0",
+  ]
+}
+
+test "a thousandth in an earlier header outweighs all of the later ones" {
+  variants = [Variant.parse("a/b", "en", "br"), Variant.parse("a/c"), Variant.parse("a/b", "de")]
+  headers = Headers {
+    accept: ["a/b;q=0.999, a/c"],
+    accept_language: ["en;q=0.999, de"],
+    accept_encoding: ["br"],
+  }
+
+  expect order(negotiate_variants(headers, variants)) == [1, 2, 0]
+}
+
+test "a stand-in ranks after a match, whatever their codings, and above no language" {
+  variants = [
+    Variant.parse("a/b", coding: "br"),
+    Variant.parse("a/b", "en", "br"),
+    Variant.parse("a/b", "en-GB"),
+  ]
+  headers = Headers { accept_language: ["en-GB;q=0.001"], accept_encoding: ["br"] }
+  expect order(negotiate_variants(headers, variants)) == [2, 1, 0]
+}
+
+test "a star of weight zero doesn't refuse a variant with no language" {
+  expect choices(negotiate_variants(Headers { accept_language: ["*;q=0"] }, site())) == ["4 - - -"]
+}
+
+test "with no variants there's nothing to choose, and a malformed header still fails" {
+  expect negotiate_variants(Headers {}, []).best() is none
+  expect negotiate_variants(
+    Headers { accept_language: ["de", "fr, en_US"] },
+    [],
+  ) fails HeaderError {
+    header: :accept_language,
+    line_index: 1,
+    problem: :expected_language,
+    offset: 4,
+  }
+}
