@@ -1,0 +1,222 @@
+// Checks the whole path from headers to a ranking of variants against a slow model. The model never
+// parses or compares text. Its tables say which entries could decide for each offer, best first.
+
+import mediatypes {
+  Coding, Headers, Language, NameRanking, Variant, negotiate_codings, negotiate_languages,
+  negotiate_variants, vary,
+}
+
+table Quality | written: Str | thousandths: Int {
+  absent      | ""           | 1000
+  zero        | ";q=0"       | 0
+  least       | ";q=0.001"   | 1
+  second      | ";q=0.002"   | 2
+}
+
+// There are few names, so that entries often overlap and tie. An entry has the same position in
+// each of these lists.
+const type_names: List<Text> = ["*/*", "a/*", "a/b", "a/c", "d/e", "d/*"]
+const language_names: List<Text> = ["*", "en", "en-gb", "en-us", "en-gb-x", "eng"]
+const coding_names: List<Text> = ["*", "identity", "gzip", "br", "x-gzip", "gzip-9"]
+
+table Format | written: Str | matches: Str {
+  first      | "a/b"        | "a/b a/* */*"
+  second     | "a/c"        | "a/c a/* */*"
+  third      | "d/e"        | "d/e d/* */*"
+}
+
+table Tag  | written: Str | matches: Str         | stand_ins: Str {
+  english  | "en"         | "en *"               | "en-gb en-us en-gb-x"
+  british  | "en-gb"      | "en-gb en *"         | "en-gb-x"
+  american | "en-us"      | "en-us en *"         | ""
+  private  | "en-gb-x"    | "en-gb-x en-gb en *" | ""
+  longer   | "eng"        | "eng *"              | ""
+}
+
+type Compression = identity | gzip | br
+
+type NameIndex = Int where 0 <= it < 6
+data Entry { name: NameIndex, quality: Quality }
+type Lines = List<List<Entry>> where it.size <= 3
+data Request { types: Lines, languages: Lines, codings: Lines }
+data Offer { format: Format, tag: Tag?, compression: Compression }
+
+data Written { name: Text, text: Text, weight: Int }
+
+fn written(line: [Entry], names: [Text]) -> List<Written> {
+  line.map(entry => Written {
+    name: names[entry.name],
+    text: names[entry.name] + entry.quality.written,
+    weight: entry.quality.thousandths,
+  })
+}
+
+fn texts(lines: Lines, names: [Text]) -> List<Text> {
+  lines.map(line => written(line, names).map(entry => entry.text).join(", "))
+}
+
+fn headers_of(request: Request) -> Headers {
+  Headers {
+    accept: texts(request.types, type_names),
+    accept_language: texts(request.languages, language_names),
+    accept_encoding: texts(request.codings, coding_names),
+  }
+}
+
+fn variant_of(offer: Offer) -> Variant {
+  Variant.parse(offer.format.written, offer.tag?.written, offer.compression.name)
+}
+
+// A greater standing is better. The entry is "-" if none decides.
+data Answer { is_refused: Bool = false, standing: (Int, Int) = (0, 0), entry: Text = "-" }
+
+fn first_of(entries: [Written], candidates: Str) -> Written? {
+  for name in candidates.words() {
+    for entry in entries {
+      if entry.name == name { return entry }
+    }
+  }
+
+  none
+}
+
+fn answer_by(found: Written?) -> Answer {
+  entry = found else return Answer { is_refused: true }
+  Answer { is_refused: entry.weight == 0, standing: (entry.weight, 0), entry: entry.text }
+}
+
+fn model_type(lines: Lines, format: Format) -> Answer {
+  if lines.is_empty() { return Answer {} }
+  answer_by(first_of(lines.flat_map(line => written(line, type_names)), format.matches))
+}
+
+fn model_language(lines: Lines, language: Tag?) -> Answer {
+  if lines.is_empty() { return Answer {} }
+  tag = language else return Answer { standing: (-1, 0) }
+  entries = lines.flat_map(line => written(line, language_names))
+  found = first_of(entries, tag.matches)
+  if found is some(entry) and (entry.name != "*" or entry.weight == 0) { return answer_by(found) }
+
+  for weight in [1000, 2, 1] {
+    for entry in entries {
+      if entry.weight == weight and tag.stand_ins.words().any(name => name == entry.name) {
+        return Answer { standing: (weight, -1), entry: entry.text }
+      }
+    }
+  }
+
+  answer_by(found)
+}
+
+fn model_coding(lines: Lines, compression: Compression) -> Answer {
+  if lines.is_empty() {
+    return Answer { standing: (if compression is :identity { 1 } else { 0 }, 0) }
+  }
+
+  found = first_of(lines.flat_map(line => written(line, coding_names)), "{compression.name} *")
+  if found is none and compression is :identity { return Answer { standing: (-1, 0) } }
+  answer_by(found)
+}
+
+// Takes each offer's answers, and describes the accepted offers in order, and then the refused.
+fn model_ranking(offers: [List<Answer>]) -> (List<Text>, List<Text>) {
+  var waiting = List<Int>(), accepted = List<Text>(), refused = List<Text>()
+  for index, answers in offers {
+    var reasons = ""
+    for header, answer in answers {
+      if answer.is_refused { reasons.add(" {header}:{answer.entry}") }
+    }
+
+    if reasons.is_empty() { waiting.push(index) } else { refused.push("{index}{reasons}") }
+  }
+
+  while waiting.find_max_by(index => offers[index].map(answer => answer.standing)) is some(place) {
+    index = waiting.remove(place)
+    accepted.push("{index} {offers[index].map(answer => answer.entry).join(" ")}")
+  }
+
+  (accepted, refused)
+}
+
+fn show<Shape: Shown>(entry: Shape?) -> Text {
+  if entry is some(found) { "{found}" } else { "-" }
+}
+
+fn describe<Name: Shown>(ranking: NameRanking<Name>) -> (List<Text>, List<Text>) {
+  accepted = ranking.accepted.map(outcome => "{outcome.offer_index} {show(outcome.preference)}")
+  refused = ranking.refused.map(outcome => "{outcome.offer_index} 0:{show(outcome.preference)}")
+  (accepted, refused)
+}
+
+test "a ranking of variants agrees with the model" (request: Request, offers: List<Offer>) {
+  ranking = negotiate_variants(headers_of(request), offers.map(offer => variant_of(offer)))
+  accepted = ranking.accepted.map(choice => {
+    entries = [
+      show(choice.type_preference),
+      show(choice.language_preference),
+      show(choice.coding_preference),
+    ]
+    "{choice.variant_index} {entries.join(" ")}"
+  })
+
+  refused = ranking.refused.map(refusal => {
+    reasons = refusal.reasons.map(reason => match reason {
+      :accept(entry) => " 0:{show(entry)}"
+      :accept_language(entry) => " 1:{show(entry)}"
+      :accept_encoding(entry) => " 2:{show(entry)}"
+    })
+
+    "{refusal.variant_index}{reasons.join("")}"
+  })
+
+  answers: List<List<Answer>> = offers.map(
+    offer => [
+      model_type(request.types, offer.format),
+      model_language(request.languages, offer.tag),
+      model_coding(request.codings, offer.compression),
+    ].list()
+  )
+
+  expect (accepted, refused) == model_ranking(answers)
+}
+
+test "languages alone agree with the model" (lines: Lines, tags: List<Tag>) {
+  offers = tags.map(tag => Language.parse(tag.written))
+  expect describe(negotiate_languages(texts(lines, language_names), offers))
+    == model_ranking(tags.map(tag => [model_language(lines, tag)].list()))
+}
+
+test "codings alone agree with the model" (lines: Lines, compressions: List<Compression>) {
+  offers = compressions.map(compression => Coding.parse(compression.name))
+  expect describe(negotiate_codings(texts(lines, coding_names), offers))
+    == model_ranking(compressions.map(compression => [model_coding(lines, compression)].list()))
+}
+
+test "requests that agree on what Vary names get the same variant" (
+  first: Request,
+  second: Request,
+  offers: List<Offer>,
+) {
+  // Generated offers nearly always differ in everything, so this makes some of their parts equal.
+  has_one_format = each(false, true)
+  has_one_tag = each(false, true)
+  is_plain = each(false, true)
+  variants = offers.map(offer => variant_of(Offer {
+    format: if has_one_format { offers[0].format } else { offer.format },
+    tag: if has_one_tag { offers[0].tag } else { offer.tag },
+    compression: if is_plain { :identity } else { offer.compression },
+  }))
+
+  value = vary(variants)
+  named = value.split_text(", ").list()
+  cached = headers_of(first)
+  var later = headers_of(second)
+  if named.has("Accept") { later.accept = cached.accept }
+  if named.has("Accept-Language") { later.accept_language = cached.accept_language }
+  if named.has("Accept-Encoding") { later.accept_encoding = cached.accept_encoding }
+
+  if negotiate_variants(cached, variants).best() is some(one)
+      and negotiate_variants(later, variants).best() is some(other) {
+    expect one.variant_index == other.variant_index
+  }
+}
