@@ -1,20 +1,24 @@
 // The package sets no limit on its input, so this gives it megabytes of each thing that can repeat.
-// Work that grew with the square of any of them would run out of time.
+// Work that grew with the square of any of them would run out of time or memory.
 
-import mediatypes { MediaType, ParseError, negotiate, parse_preferences }
+import mediatypes {
+  Coding, HeaderError, Headers, Language, MediaType, ParseError, Variant, negotiate,
+  negotiate_codings, negotiate_languages, negotiate_variants, parse_preferences, vary,
+}
 import tasks
 
 const repeats = 500_000
 
 // No case needs more than half a second. This is CPU time, so a busy machine doesn't use it up.
 const time_limit = 10s
+const memory_limit = 2_000_000_000
 
 data WrongAnswer { case: Text }
 data Stopped { case: Text, reason: Text }
 
-fn run_case(name: Str, is_right: concurrent fn() -> Bool fails ParseError) {
+fn run_case(name: Str, is_right: concurrent fn() -> Bool fails ParseError | HeaderError) {
   start = Clock.monotonic()
-  limits = tasks.Limits { cpu: :total(time_limit) }
+  limits = tasks.Limits { cpu: :total(time_limit), memory: memory_limit }
   was_right = tasks.isolated(limits: limits, is_right) catch tasks.StopReport(report) {
     fail Stopped { case: name, reason: "{report}" }
   }
@@ -44,6 +48,101 @@ fn run_entries_against_long_offers() {
     // The earliest of equal entries decides, so repeating one changes nothing.
     run_case("many of {entry}, against long offers", () => {
       negotiate("{entry},".repeat(repeats / 2), offers) == negotiate(entry, offers)
+    })
+  }
+}
+
+fn best_index(headers: Headers, variants: [Variant]) -> Size? {
+  negotiate_variants(headers, variants).best()?.variant_index
+}
+
+fn run_huge_headers() {
+  variants = [Variant.parse("text/html", "en"), Variant.parse("application/json", "de", "gzip")]
+
+  run_case("many entries in each header", () => {
+    headers = Headers {
+      accept: ["text/*;q=0.5, ".repeat(repeats) + "application/json;q=0.5"],
+      accept_language: ["en-GB;q=0.5, ".repeat(repeats) + "de;q=0.5"],
+      accept_encoding: ["br;q=0.5, ".repeat(repeats) + "gzip"],
+    }
+
+    best_index(headers, variants) == 1
+  })
+
+  run_case("many lines in each header, some of them empty", () => {
+    empty = List<Text>.filled(repeats, "")
+    headers = Headers {
+      accept: List<Text>.filled(repeats, "*/*") + empty,
+      accept_language: List<Text>.filled(repeats, "fr") + empty + ["de"],
+      accept_encoding: List<Text>.filled(repeats, "br") + empty + ["gzip"],
+    }
+
+    best_index(headers, variants) == 1
+  })
+
+  run_case("blanks, empty entries and repeated weights in the new headers", () => {
+    line = " ,".repeat(repeats * 5) + "*" + "; ;q=0.5".repeat(repeats) + "0".repeat(repeats * 5)
+    best_index(Headers { accept_language: [line], accept_encoding: [line] }, variants) == 0
+  })
+
+  run_case("many parameters on a language, after many lines", () => {
+    entry = "en" + List.filled_by(repeats, number => ";p{number}=v").join("")
+    lines = List<Text>.filled(repeats, "de") + [entry]
+    _ = negotiate_languages(lines, []) catch error {
+      return error.problem is :misplaced_parameter and error.line_index == repeats
+    }
+
+    false
+  })
+
+  // Each of these names the one long entry, so a copy for each would take 50 GB.
+  run_case("a long entry that stands in for many variants", () => {
+    headers = Headers { accept_language: ["en" + "-x".repeat(repeats * 5)] }
+    english = Language.parse("en")
+    negotiate_variants(headers, List.filled(10_000, variants[0])).accepted.size == 10_000
+      and negotiate_languages(headers.accept_language, List.filled(10_000, english)).accepted.size
+        == 10_000
+  })
+
+  run_case("many tied variants", () => {
+    many = List.filled_by(repeats, index => variants[index % 2])
+    headers = Headers { accept: ["*/*"], accept_language: ["*"], accept_encoding: ["gzip"] }
+    order = negotiate_variants(headers, many).accepted.map(choice => Int(choice.variant_index))
+    half = repeats / 2
+    order == List.filled_by(half, n => 2 * n + 1) + List.filled_by(half, n => 2 * n)
+  })
+
+  run_case("Vary, for many variants after one with many parameters", () => {
+    long =
+      Variant.parse("text/html" + List.filled_by(repeats, number => ";p{number}=v").join(""), "en")
+    vary([long, long].list() + List.filled(repeats, variants[0])) == "Accept"
+  })
+
+  run_case("a browser's three headers, 100,000 times", () => {
+    headers = Headers {
+      accept: ["text/html,application/xhtml+xml,application/xml;q=0.9,image/webp,*/*;q=0.8"],
+      accept_language: ["de-CH,de;q=0.9,en-US;q=0.8,en;q=0.7"],
+      accept_encoding: ["gzip, deflate, br, zstd"],
+    }
+
+    for _ in 0..100_000 {
+      if best_index(headers, variants) != 0 { return false }
+    }
+
+    true
+  })
+}
+
+// As with types, a long tag or coding mustn't be read through for each entry.
+fn run_entries_against_long_names() {
+  name = "en" + "-x".repeat(repeats * 5)
+  languages = [Language.parse(name), Language.parse("en")]
+  codings = [Coding.parse(name), Coding.identity()]
+  for entry in "* en en-x en-y de".words() {
+    run_case("many of {entry}, against long names", () => {
+      many: List<Text> = ["{entry},".repeat(repeats)]
+      negotiate_languages(many, languages) == negotiate_languages([entry], languages)
+        and negotiate_codings(many, codings) == negotiate_codings([entry], codings)
     })
   }
 }
@@ -119,4 +218,6 @@ fn main() {
   })
 
   run_entries_against_long_offers()
+  run_huge_headers()
+  run_entries_against_long_names()
 }
