@@ -168,3 +168,22 @@ pub spec fn entries_of(list: [u8]) -> List<List<u8>> {
 pub spec fn is_blank(text: [u8]) -> Bool {
   every byte in text { byte == ' ' or byte == '\t' }
 }
+
+// The entries of all of a header's lines, each of which is split alone.
+pub spec fn entries_of_lines(lines: [Text]) -> List<List<u8>> {
+  last = lines.last() else return []
+  entries_of_lines(lines[..lines.size - 1]) + entries_of(last)
+}
+
+// A tag is 1 to 8 letters, then any number of parts that are a hyphen and 1 to 8 letters or digits.
+pub spec fn is_language(text: [u8]) -> Bool {
+  every index, part in text.parts('-') {
+    1 <= part.size <= 8 and every byte in part {
+      byte is 'a'..='z' | 'A'..='Z' or (index > 0 and byte is '0'..='9')
+    }
+  }
+}
+
+pub spec fn is_coding(text: [u8]) -> Bool {
+  text.size > 0 and every byte in text { tchar.has(byte) and byte != '*' }
+}

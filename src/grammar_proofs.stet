@@ -141,3 +141,23 @@ proof fn parameter_fits_header(text: [u8], at: Int) {
 proof fn quoted_fits_header(text: [u8], at: Int) {
   claim if rest_of_quoted(text, at) returns rest { fits_header(rest.bytes) }
 }
+
+// Each byte of a tag is a hyphen, or else is in one of its parts.
+pub proof fn language_fits_header(text: [u8]) {
+  claim if is_language(text) { fits_header(text) }
+
+  parts_fit_header(text)
+}
+
+proof fn parts_fit_header(text: [u8]) {
+  decreases text.size
+
+  claim if every part in text.parts('-') { fits_header(part) } { fits_header(text) }
+
+  if text.find('-') is some(at) {
+    parts_join(text[..at], '-', text[at + 1..])
+    parts_fit_header(text[at + 1..])
+  } else {
+    parts_one(text, '-')
+  }
+}

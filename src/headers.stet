@@ -56,10 +56,27 @@ fn parse_lines<Entry: Owned>(
   lines: [Text],
   parse_line: fn(Str) -> List<Entry> fails ParseError,
 ) -> List<Entry>? {
+  claim succeeds == every line in lines { parse_line(line) succeeds }
+  claim if succeeds { (result is none) == lines.is_empty() }
+  claim if succeeds and result is some(list) {
+    identical(list, lines.flat_map(line => parse_line(line)))
+  }
+
+  claim if fails HeaderError { header: named, line_index: at, problem, offset } {
+    named == header
+      and at < lines.size
+      and (parse_line(lines[at]) fails ParseError { problem: p, offset: o }
+        and p == problem
+        and o == offset)
+  }
+
   if lines.is_empty() { return none }
 
   var preferences = List<Entry>()
   for line_index, line in lines {
+    invariant every earlier in lines[..line_index] { parse_line(earlier) succeeds }
+    invariant identical(preferences, lines[..line_index].flat_map(earlier => parse_line(earlier)))
+
     more = parse_line(line) catch error {
       fail HeaderError { header, line_index, problem: error.problem, offset: error.offset }
     }

@@ -7,10 +7,14 @@ pub type NamePreference {
   pub readonly name: Frozen<Text>?,
   pub readonly weight: Weight,
 }
+  // An entry comes from a client and may be sent back, so it mustn't be able to start a new header.
+  claim if @name is some(name) { grammar.fits_header(name.value) }
 
 // The text parses back to the same value. It leaves out `q=1`.
 NamePreference is Shown {
   fn text(self) -> Text {
+    claim grammar.fits_header(result)
+
     var text: Text = if @name is some(name) { name.value } else { "*" }
     if @weight != weights.full { text.add(";q={weights.format(@weight)}") }
     text
@@ -18,15 +22,27 @@ NamePreference is Shown {
 }
 
 // What a list's entries name, and the problem to report for an entry that names something else.
-table NameKind | problem: Problem {
-  language     | :expected_language
-  coding       | :expected_coding
+pub table NameKind | problem: Problem {
+  language         | :expected_language
+  coding           | :expected_coding
 }
 
 // Reads one line of Accept-Language or Accept-Encoding, as `parse_preferences` reads one of Accept.
 fn parse_name_preferences(text: Str, kind: NameKind) -> List<NamePreference> fails ParseError {
+  spec written = grammar.entries_of(text)
+
+  claim terminates
+  claim succeeds == every entry in written { is_name_preference(entry, kind) }
+  claim if succeeds { spell_name_preferences(written, result) }
+  claim if fails ParseError { offset, .. } { offset <= text.size }
+
   var preferences = List<NamePreference>(), remaining = text
+  spec var done = List<List<u8>>()
   loop {
+    invariant written == done + grammar.entries_of(remaining)
+    invariant spell_name_preferences(done, preferences)
+    invariant every entry in done { is_name_preference(entry, kind) }
+
     (entry, rest) = entries.cut_first(remaining)
     if not syntax.is_blank(entry) {
       preference = parse_name_preference(entry, kind) catch error {
@@ -34,6 +50,7 @@ fn parse_name_preferences(text: Str, kind: NameKind) -> List<NamePreference> fai
       }
 
       preferences.push(preference)
+      spec done += [entry.bytes]
     }
 
     remaining = rest else return preferences
@@ -41,17 +58,17 @@ fn parse_name_preferences(text: Str, kind: NameKind) -> List<NamePreference> fai
 }
 
 fn parse_name_preference(text: Str, kind: NameKind) -> NamePreference {
-  syntax.Item { offset, main_type: name, subtype, parameters, weight } = syntax.parse_item(
-    text
-  ) catch error {
+  claim succeeds == is_name_preference(text, kind)
+  claim if succeeds { spells_name_preference(text, result) }
+  claim if fails ParseError { offset: at, .. } { at <= text.size }
+
+  item = syntax.parse_item(text) catch error {
     // The shared parser takes any name for the start of a media type.
-    fail if error.problem is :expected_type {
-      ParseError { ..error, problem: kind.problem }
-    } else {
-      error
-    }
+    problem = if error.problem is :expected_type { kind.problem } else { error.problem }
+    fail ParseError { ..error, problem }
   }
 
+  syntax.Item { offset, main_type: name, subtype, parameters, weight } = take item
   is_wildcard = name == "*"
   is_name = match kind {
     :language => names.is_language(name)
@@ -63,8 +80,46 @@ fn parse_name_preference(text: Str, kind: NameKind) -> NamePreference {
   }
 
   if not parameters.is_empty() { fail ParseError { problem: :misplaced_parameter, offset } }
+  proof grammar.item_fits_header(text)
   NamePreference {
     name: if is_wildcard { none } else { Frozen.of(name) },
     weight: weight else weights.full,
   }
+}
+
+// Whether an entry is well formed, is `*` or the right kind of name, and has no parameter but `q`.
+pub spec fn is_name_preference(text: [u8], kind: NameKind) -> Bool {
+  opaque
+
+  item = grammar.item_of(text) catch _ { return false }
+  is_name = match kind {
+    :language => grammar.is_language(item.main_type)
+    :coding => grammar.is_coding(item.main_type)
+  }
+
+  (is_name or item.main_type == "*")
+    and item.subtype is none
+    and every parameter in item.parameters { parameter.name == "q" }
+}
+
+// Whether there's one preference for each entry, in the same order.
+pub spec fn spell_name_preferences(written: [List<u8>], preferences: [NamePreference]) -> Bool {
+  preferences.size == written.size and every index, preference in preferences {
+    spells_name_preference(written[index], preference)
+  }
+}
+
+// Whether the name and the weight are what the entry's text says. With no `q`, the weight is 1000.
+pub spec fn spells_name_preference(text: [u8], preference: NamePreference) -> Bool {
+  opaque
+
+  item = grammar.item_of(text) catch _ { return false }
+  has_name = match preference.name {
+    none => item.main_type == "*"
+    some(name) => item.main_type == name.value.bytes and item.main_type != "*"
+  }
+
+  has_weight = grammar.has_weight(item.parameters, preference.weight)
+    or (grammar.has_weight(item.parameters, none) and preference.weight == 1000)
+  has_name and has_weight
 }
