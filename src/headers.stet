@@ -35,19 +35,36 @@ HeaderError is Shown {
 
 // Reads all three headers, and fails at the first malformed entry.
 pub fn Headers.parse(self) -> ParsedHeaders fails HeaderError {
+  claim terminates
+  claim succeeds
+    == (is_accept(@accept)
+      and is_name_header(@accept_language, :language)
+      and is_name_header(@accept_encoding, :coding))
+  claim if succeeds {
+    spells_accept(@accept, result.accept)
+      and spells_name_header(@accept_language, result.accept_language)
+      and spells_name_header(@accept_encoding, result.accept_encoding)
+  }
+
   ParsedHeaders {
-    accept: parse_lines(:accept, @accept, line => parse_preferences(line)),
-    accept_language: parse_accept_language(@accept_language),
-    accept_encoding: parse_accept_encoding(@accept_encoding),
+    accept: parse_accept(@accept),
+    accept_language: parse_name_header(@accept_language, :language),
+    accept_encoding: parse_name_header(@accept_encoding, :coding),
   }
 }
 
-fn parse_accept_language(lines: [Text]) -> List<NamePreference>? {
-  parse_lines(:accept_language, lines, line => parse_name_preferences(line, :language))
+fn parse_accept(lines: [Text]) -> List<Preference>? {
+  claim succeeds == is_accept(lines)
+  claim if succeeds { spells_accept(lines, result) } by { accept_lines_join(lines) }
+
+  parse_lines(:accept, lines, line => parse_preferences(line))
 }
 
-fn parse_accept_encoding(lines: [Text]) -> List<NamePreference>? {
-  parse_lines(:accept_encoding, lines, line => parse_name_preferences(line, :coding))
+fn parse_name_header(lines: [Text], kind: NameKind) -> List<NamePreference>? {
+  claim succeeds == is_name_header(lines, kind)
+  claim if succeeds { spells_name_header(lines, result) } by { name_lines_join(lines, kind) }
+
+  parse_lines(kind.header, lines, line => parse_name_preferences(line, kind))
 }
 
 // The lines are read one by one. If they were joined, a quote could hide the next line's entries.
@@ -105,4 +122,51 @@ fn varies_by(variants: [Variant], header: Header) -> Bool {
     // it.
     :accept_encoding => not variant.coding.is_identity()
   })
+}
+
+pub spec fn is_accept(lines: [Text]) -> Bool {
+  every line in lines {
+    every entry in grammar.entries_of(line) { is_preference(entry) }
+  }
+}
+
+pub spec fn is_name_header(lines: [Text], kind: NameKind) -> Bool {
+  every line in lines {
+    every entry in grammar.entries_of(line) { is_name_preference(entry, kind) }
+  }
+}
+
+// Whether a header is missing just when it has no lines, and otherwise has their entries in order.
+pub spec fn spells_accept(lines: [Text], header: List<Preference>?) -> Bool {
+  (header is none) == lines.is_empty()
+    and if header is some(list) { spell_preferences(grammar.entries_of_lines(lines), list) }
+}
+
+pub spec fn spells_name_header(lines: [Text], header: List<NamePreference>?) -> Bool {
+  (header is none) == lines.is_empty()
+    and if header is some(list) {
+      spell_name_preferences(grammar.entries_of_lines(lines), list)
+    }
+}
+
+proof fn accept_lines_join(lines: [Text]) {
+  require every line in lines { parse_preferences(line) returns _ }
+
+  claim spell_preferences(
+    grammar.entries_of_lines(lines),
+    lines.flat_map(line => parse_preferences(line)),
+  )
+
+  if lines.size > 0 { accept_lines_join(lines[..lines.size - 1]) }
+}
+
+proof fn name_lines_join(lines: [Text], kind: NameKind) {
+  require every line in lines { parse_name_preferences(line, kind) returns _ }
+
+  claim spell_name_preferences(
+    grammar.entries_of_lines(lines),
+    lines.flat_map(line => parse_name_preferences(line, kind)),
+  )
+
+  if lines.size > 0 { name_lines_join(lines[..lines.size - 1], kind) }
 }

@@ -21,10 +21,10 @@ NamePreference is Shown {
   }
 }
 
-// What a list's entries name, and the problem to report for an entry that names something else.
-pub table NameKind | problem: Problem {
-  language         | :expected_language
-  coding           | :expected_coding
+// What a header's entries name, and the problem to report for an entry that names something else.
+pub table NameKind | header: Header   | problem: Problem {
+  language         | :accept_language | :expected_language
+  coding           | :accept_encoding | :expected_coding
 }
 
 // Reads one line of Accept-Language or Accept-Encoding, as `parse_preferences` reads one of Accept.

@@ -16,13 +16,13 @@ pub fn NameRanking.best<Offer: Copy>(self) -> NameOutcome<Offer>? { try @accepte
 // Ranks languages alone, by the lines of Accept-Language. Pass no lines if the header is missing.
 pub fn negotiate_languages(lines: [Text], offers: [Language]) -> NameRanking<Language>
     fails HeaderError {
-  header = parse_accept_language(lines)
+  header = parse_name_header(lines, :language)
   rank_names(offers, offers.map(offer => judge_language(header, offer)))
 }
 
 // Ranks codings alone, by the lines of Accept-Encoding. Pass no lines if the header is missing.
 pub fn negotiate_codings(lines: [Text], offers: [Coding]) -> NameRanking<Coding> fails HeaderError {
-  header = parse_accept_encoding(lines)
+  header = parse_name_header(lines, :coding)
   rank_names(offers, offers.map(offer => judge_coding(header, offer)))
 }
 
