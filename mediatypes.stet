@@ -5,7 +5,7 @@ pub module
 
 part src/media_type, src/preference, src/matching, src/ranking
 part src/variant, src/name_preference, src/headers
-part src/verdict, src/name_ranking, src/variant_ranking
+part src/verdict, src/name_ranking, src/variant_ranking, src/variant_rules
 
 import ./src/entries
 import ./src/grammar

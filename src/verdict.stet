@@ -20,12 +20,24 @@ fn score_of(weight: Weight) -> Score {
 }
 
 fn judge_type(header: List<Preference>?, media_type: MediaType) -> Verdict<Preference> {
+  claim identical(result.preference, type_entry(header, media_type))
+  claim (result.score > 0) == passes_type(header, media_type)
+  claim if result.score > 0 { result.score == 2 * type_standing(header, media_type) + 1 }
+
   preferences = header else return Verdict { score: lowest_score }
   index = find_deciding_entry(preferences, media_type) else return Verdict { score: refused_score }
   Verdict { score: score_of(preferences[index].weight), preference: preferences[index] }
 }
 
 fn judge_language(header: List<NamePreference>?, language: Language?) -> Verdict<NamePreference> {
+  spec standing = language_standing(header, language)
+
+  claim identical(result.preference, language_entry(header, language))
+  claim (result.score > 0) == passes_language(header, language)
+  claim if result.score > 0 {
+    result.score == 2 * standing.0 + if standing.1 { 1 } else { 0 }
+  }
+
   preferences = header else return Verdict { score: lowest_score }
   tag = language?.tag else return Verdict { score: lowest_score }
 
@@ -42,8 +54,16 @@ fn judge_language(header: List<NamePreference>?, language: Language?) -> Verdict
 
 // Returns the position of the longest entry that matches a tag, and the earliest if several do.
 fn find_longest_match(preferences: [NamePreference], tag: Str) -> Size? {
+  claim result == longest_match(preferences, tag)
+  claim match result {
+    some(index) => is_longest_match(preferences, index, tag)
+    none => every entry in preferences { not covers_tag(entry, tag) }
+  }
+
   var best: Size? = none, best_size = -1
   for index, preference in preferences {
+    invariant best_size == if best is some(at) { length_of(preferences[at]) } else { -1 }
+
     if preference.name is some(name) and name.value != tag and not extends(tag, name.value) {
       continue
     }
@@ -61,8 +81,12 @@ fn find_longest_match(preferences: [NamePreference], tag: Str) -> Size? {
 // Returns the position of the heaviest entry that can stand in for a tag, as `en-GB` can for `en`,
 // and the earliest if several can.
 fn find_stand_in(preferences: [NamePreference], tag: Str) -> Size? {
+  claim result == best_stand_in(preferences, tag)
+
   var best: Size? = none, best_weight = 0
   for index, preference in preferences {
+    invariant best_weight == if best is some(at) { preferences[at].weight } else { 0 }
+
     if preference.weight > best_weight
         and preference.name is some(name)
         and extends(name.value, tag) {
@@ -77,10 +101,20 @@ fn find_stand_in(preferences: [NamePreference], tag: Str) -> Size? {
 // Whether a tag begins with `prefix` and a hyphen. This runs for every entry of a list, so it
 // mustn't read further than the shorter of the two.
 fn extends(tag: Str, prefix: Str) -> Bool {
+  claim result == continues(tag, prefix)
+
   tag.get(prefix.size) == '-' and tag.starts_with(prefix)
 }
 
 fn judge_coding(header: List<NamePreference>?, coding: Coding) -> Verdict<NamePreference> {
+  spec standing = coding_standing(header, coding)
+
+  claim identical(result.preference, coding_entry(header, coding))
+  claim (result.score > 0) == passes_coding(header, coding)
+  claim if result.score > 0 {
+    result.score == 2 * standing.0 + if standing.1 { 2 } else { 1 }
+  }
+
   preferences = header else return Verdict {
     score: if coding.is_identity() { lowest_score + 1 } else { lowest_score },
   }
