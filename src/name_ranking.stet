@@ -44,5 +44,7 @@ fn outcome_at<Offer: Copy + Owned>(
   offers: [Offer],
   verdicts: [Verdict<NamePreference>],
 ) -> NameOutcome<Offer> {
+  proved require index < offers.size and index < verdicts.size
+
   NameOutcome { offer: offers[index], offer_index: index, preference: verdicts[index].preference }
 }

@@ -7,12 +7,46 @@ pub data Order {
 }
 
 pub fn by_score(scores: [Size]) -> Order {
+  claim every index in result.accepted { index < scores.size and scores[index] > 0 }
+  claim every index in result.refused { index < scores.size and scores[index] == 0 }
+  claim every index in 0..scores.size { times_listed(result.accepted, result.refused, index) == 1 }
+  claim every later in 0..result.accepted.size {
+    every earlier in 0..later {
+      comes_before(scores, result.accepted[earlier], result.accepted[later])
+    }
+  }
+
+  claim is_ascending(result.refused)
+
   var accepted = List<Size>(), refused = List<Size>()
   for index, score in scores {
+    invariant every earlier in accepted { earlier < index and scores[earlier] > 0 }
+    invariant every earlier in refused { earlier < index and scores[earlier] == 0 }
+    invariant is_ascending(accepted) and is_ascending(refused)
+    invariant every other in 0..scores.size {
+      times_listed(accepted, refused, other) == if other < index { 1 } else { 0 }
+    }
+
     if score == 0 { refused.push(index) } else { accepted.push(index) }
   }
 
   // The sort is stable, which leaves ties in the offers' order.
   accepted.sort_by_int(index => -scores[index])
   Order { accepted, refused }
+}
+
+pub spec fn times_listed(accepted: [Size], refused: [Size], index: Int) -> Int {
+  accepted.count(listed => listed == index) + refused.count(listed => listed == index)
+}
+
+pub spec fn comes_before(scores: [Size], a: Int, b: Int) -> Bool {
+  0 <= a < scores.size
+    and 0 <= b < scores.size
+    and (scores[a] > scores[b] or (scores[a] == scores[b] and a < b))
+}
+
+pub spec fn is_ascending(indexes: [Size]) -> Bool {
+  every later in 0..indexes.size {
+    every earlier in 0..later { indexes[earlier] < indexes[later] }
+  }
 }

@@ -27,17 +27,48 @@ pub type VariantRanking {
 }
 
 // Returns the variant to send, or none if the client accepts none of them.
-pub fn VariantRanking.best(self) -> VariantChoice? { try @accepted.first() }
+pub fn VariantRanking.best(self) -> VariantChoice? {
+  claim identical(result, @accepted.first())
+
+  try @accepted.first()
+}
 
 // Ranks variants by their type's weight, then their language's, and then their coding's. Put your
 // own favorite first, since it wins a tie.
 pub fn negotiate_variants(headers: Headers, variants: [Variant]) -> VariantRanking
     fails HeaderError {
+  claim terminates
+  claim if headers.parse() returns parsed {
+    succeeds and identical(result, rank_variants(parsed, variants))
+  }
+
+  claim if headers.parse() fails error { fails error }
+
   rank_variants(headers.parse(), variants)
 }
 
 // Ranks variants by headers that are already parsed. It compares each variant with each entry.
 pub fn rank_variants(headers: ParsedHeaders, variants: [Variant]) -> VariantRanking {
+  claim every choice in result.accepted { is_right_variant_choice(choice, headers, variants) }
+  claim every refusal in result.refused { is_right_variant_refusal(refusal, headers, variants) }
+  claim every index in 0..variants.size {
+    result.accepted.count(choice => choice.variant_index == index)
+        + result.refused.count(refusal => refusal.variant_index == index)
+      == 1
+  }
+
+  claim every later in 0..result.accepted.size {
+    every earlier in 0..later {
+      comes_before(headers, result.accepted[earlier], result.accepted[later])
+    }
+  }
+
+  claim every later in 0..result.refused.size {
+    every earlier in 0..later {
+      result.refused[earlier].variant_index < result.refused[later].variant_index
+    }
+  }
+
   verdicts = variants.map(variant => judge_variant(headers, variant))
   positions = order.by_score(verdicts.map(verdict => verdict.score()))
   VariantRanking {
@@ -87,4 +118,73 @@ fn Verdicts.refusal(self, variant: Variant, variant_index: Size) -> VariantRefus
   if @language.is_refusal() { reasons.push(:accept_language(@language.preference)) }
   if @coding.is_refusal() { reasons.push(:accept_encoding(@coding.preference)) }
   VariantRefusal { variant, variant_index, reasons }
+}
+
+pub spec fn passes(headers: ParsedHeaders, variant: Variant) -> Bool {
+  passes_type(headers.accept, variant.media_type)
+    and passes_language(headers.accept_language, variant.language)
+    and passes_coding(headers.accept_encoding, variant.coding)
+}
+
+// A greater tuple is better.
+pub spec fn standing_of(
+  headers: ParsedHeaders,
+  variant: Variant,
+) -> (Int, (Int, Bool), (Int, Bool)) {
+  (
+    type_standing(headers.accept, variant.media_type),
+    language_standing(headers.accept_language, variant.language),
+    coding_standing(headers.accept_encoding, variant.coding),
+  )
+}
+
+pub spec fn comes_before(headers: ParsedHeaders, a: VariantChoice, b: VariantChoice) -> Bool {
+  standing_of(headers, a.variant) > standing_of(headers, b.variant)
+    or (standing_of(headers, a.variant) == standing_of(headers, b.variant)
+      and a.variant_index < b.variant_index)
+}
+
+pub spec fn is_right_variant_choice(
+  choice: VariantChoice,
+  headers: ParsedHeaders,
+  variants: [Variant],
+) -> Bool {
+  variant = choice.variant
+  choice.variant_index < variants.size
+    and identical(variant, variants[choice.variant_index])
+    and passes(headers, variant)
+    and identical(choice.type_preference, type_entry(headers.accept, variant.media_type))
+    and identical(
+      choice.language_preference,
+      language_entry(headers.accept_language, variant.language),
+    )
+    and identical(choice.coding_preference, coding_entry(headers.accept_encoding, variant.coding))
+}
+
+pub spec fn is_right_variant_refusal(
+  refusal: VariantRefusal,
+  headers: ParsedHeaders,
+  variants: [Variant],
+) -> Bool {
+  refusal.variant_index < variants.size
+    and identical(refusal.variant, variants[refusal.variant_index])
+    and not passes(headers, refusal.variant)
+    and identical(refusal.reasons, reasons_against(headers, refusal.variant))
+}
+
+pub spec fn reasons_against(headers: ParsedHeaders, variant: Variant) -> List<Reason> {
+  var reasons = List<Reason>()
+  if not passes_type(headers.accept, variant.media_type) {
+    reasons += [:accept(type_entry(headers.accept, variant.media_type))]
+  }
+
+  if not passes_language(headers.accept_language, variant.language) {
+    reasons += [:accept_language(language_entry(headers.accept_language, variant.language))]
+  }
+
+  if not passes_coding(headers.accept_encoding, variant.coding) {
+    reasons += [:accept_encoding(coding_entry(headers.accept_encoding, variant.coding))]
+  }
+
+  reasons
 }
