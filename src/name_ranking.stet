@@ -11,17 +11,47 @@ pub type NameRanking<Offer> {
 }
 
 // Returns the language or the coding to answer in, or none if the client accepts none of them.
-pub fn NameRanking.best<Offer: Copy>(self) -> NameOutcome<Offer>? { try @accepted.first() }
+pub fn NameRanking.best<Offer: Copy>(self) -> NameOutcome<Offer>? {
+  claim identical(result, @accepted.first())
+
+  try @accepted.first()
+}
 
 // Ranks languages alone, by the lines of Accept-Language. Pass no lines if the header is missing.
 pub fn negotiate_languages(lines: [Text], offers: [Language]) -> NameRanking<Language>
     fails HeaderError {
+  claim terminates
+  claim if parse_name_header(lines, :language) fails error { fails error }
+  claim if parse_name_header(lines, :language) returns parsed {
+    succeeds
+      and is_right_ranking(
+        result,
+        offers,
+        offer => language_entry(parsed, offer),
+        offer => passes_language(parsed, offer),
+        offer => language_standing(parsed, offer),
+      )
+  }
+
   header = parse_name_header(lines, :language)
   rank_names(offers, offers.map(offer => judge_language(header, offer)))
 }
 
 // Ranks codings alone, by the lines of Accept-Encoding. Pass no lines if the header is missing.
 pub fn negotiate_codings(lines: [Text], offers: [Coding]) -> NameRanking<Coding> fails HeaderError {
+  claim terminates
+  claim if parse_name_header(lines, :coding) fails error { fails error }
+  claim if parse_name_header(lines, :coding) returns parsed {
+    succeeds
+      and is_right_ranking(
+        result,
+        offers,
+        offer => coding_entry(parsed, offer),
+        offer => passes_coding(parsed, offer),
+        offer => coding_standing(parsed, offer),
+      )
+  }
+
   header = parse_name_header(lines, :coding)
   rank_names(offers, offers.map(offer => judge_coding(header, offer)))
 }
@@ -32,11 +62,33 @@ fn rank_names<Offer: Copy + Owned>(
 ) -> NameRanking<Offer> {
   proved require offers.size == verdicts.size
 
-  positions = order.by_score(verdicts.map(verdict => Size(verdict.score)))
-  NameRanking {
-    accepted: positions.accepted.map(index => outcome_at(index, offers, verdicts)),
-    refused: positions.refused.map(index => outcome_at(index, offers, verdicts)),
+  spec scores = verdicts.map(verdict => Size(verdict.score))
+
+  claim lists_each_once(result, offers.size)
+  claim every outcome in result.accepted + result.refused {
+    outcome.offer_index < offers.size
+      and identical(outcome.offer, offers[outcome.offer_index])
+      and identical(outcome.preference, verdicts[outcome.offer_index].preference)
   }
+
+  claim every outcome in result.accepted { verdicts[outcome.offer_index].score > 0 }
+  claim every outcome in result.refused { verdicts[outcome.offer_index].score == 0 }
+  claim every later in 0..result.accepted.size {
+    every earlier in 0..later {
+      order.comes_before(
+        scores,
+        result.accepted[earlier].offer_index,
+        result.accepted[later].offer_index,
+      )
+    }
+  }
+
+  positions = order.by_score(verdicts.map(verdict => Size(verdict.score)))
+  accepted = positions.accepted.map(index => outcome_at(index, offers, verdicts))
+  refused = positions.refused.map(index => outcome_at(index, offers, verdicts))
+  prove accepted.map(outcome => outcome.offer_index) == positions.accepted
+  prove refused.map(outcome => outcome.offer_index) == positions.refused
+  NameRanking { accepted, refused }
 }
 
 fn outcome_at<Offer: Copy + Owned>(
@@ -47,4 +99,44 @@ fn outcome_at<Offer: Copy + Owned>(
   proved require index < offers.size and index < verdicts.size
 
   NameOutcome { offer: offers[index], offer_index: index, preference: verdicts[index].preference }
+}
+
+// Whether each offer is listed once, in the right list and the right place, with its deciding
+// entry.
+pub spec fn is_right_ranking<Offer: Copy + Owned>(
+  ranking: NameRanking<Offer>,
+  offers: [Offer],
+  entry_for: fn(Offer) -> NamePreference?,
+  is_acceptable: fn(Offer) -> Bool,
+  standing: fn(Offer) -> (Int, Bool),
+) -> Bool {
+  lists_each_once(ranking, offers.size)
+    and (every outcome in ranking.accepted + ranking.refused {
+      outcome.offer_index < offers.size
+        and identical(outcome.offer, offers[outcome.offer_index])
+        and identical(outcome.preference, entry_for(outcome.offer))
+    })
+    and (every outcome in ranking.accepted { is_acceptable(outcome.offer) })
+    and (every outcome in ranking.refused { not is_acceptable(outcome.offer) })
+    and every place, later in ranking.accepted {
+      every earlier in ranking.accepted[..place] {
+        standing(earlier.offer) > standing(later.offer)
+          or (standing(earlier.offer) == standing(later.offer)
+            and earlier.offer_index < later.offer_index)
+      }
+    }
+}
+
+// Whether each position is in just one of the lists, and the refused ones are in order.
+pub spec fn lists_each_once<Offer: Copy + Owned>(ranking: NameRanking<Offer>, size: Int) -> Bool {
+  (every index in 0..size {
+    ranking.accepted.count(outcome => outcome.offer_index == index)
+        + ranking.refused.count(outcome => outcome.offer_index == index)
+      == 1
+  })
+    and every later in 0..ranking.refused.size {
+      every earlier in 0..later {
+        ranking.refused[earlier].offer_index < ranking.refused[later].offer_index
+      }
+    }
 }
