@@ -3,7 +3,8 @@
 
 import ./mediatypes {
   MediaType, Preference, covers, decides, is_preference, negotiate, parse_preferences, rank,
-  spells_preference,
+  spells_preference, Headers, ParsedHeaders, Variant, negotiate_variants, passes, rank_variants,
+  vary, vary_naming, standing_of, type_entry, times_ranked, NamePreference, deciding_index,
 }
 import ./src/grammar
 import ./src/weights
@@ -104,6 +105,124 @@ pub proof fn anything_gets_the_first_offer(offers: [MediaType]) {
   nothing_beats_the_best(preferences, offers, 0, 0)
 }
 
+// The variant that's sent is one of the program's, and none of its deciding entries says `q=0`.
+pub proof fn a_zero_is_never_sent(headers: Headers, variants: [Variant]) {
+  claim if negotiate_variants(headers, variants) returns ranking
+      and ranking.best() is some(choice) {
+    (any variant in variants { identical(variant, choice.variant) })
+      and choice.type_preference?.weight != 0
+      and choice.language_preference?.weight != 0
+      and choice.coding_preference?.weight != 0
+  }
+}
+
+// No star and no stand-in brings back a language that the client refused by its whole tag.
+pub proof fn a_refused_language_stays_refused(
+  headers: ParsedHeaders,
+  variants: [Variant],
+  tag: Text,
+) {
+  require headers.accept_language is some(list) and is_refused_by_name(list, tag)
+
+  claim every choice in rank_variants(headers, variants).accepted {
+    choice.variant.language?.tag != tag
+  }
+}
+
+// Nor does a star bring back a coding that was refused by name, even if that's `identity`.
+pub proof fn a_refused_coding_stays_refused(
+  headers: ParsedHeaders,
+  variants: [Variant],
+  name: Text,
+) {
+  require headers.accept_encoding is some(list) and is_refused_by_name(list, name)
+
+  claim every choice in rank_variants(headers, variants).accepted {
+    choice.variant.coding.name != name
+  }
+}
+
+// If a variant passes all three headers, the client gets one that's better, or as good and no
+// later.
+pub proof fn a_passing_variant_gets_an_answer(
+  headers: ParsedHeaders,
+  variants: [Variant],
+  rival: Size,
+) {
+  require rival < variants.size and passes(headers, variants[rival])
+
+  spec standing = standing_of(headers, variants[rival])
+
+  claim rank_variants(headers, variants).best() is some(best)
+    and standing_of(headers, best.variant) >= standing
+    and if standing_of(headers, best.variant) == standing { best.variant_index <= rival }
+
+  variant_is_listed(headers, variants, rival)
+}
+
+// A request with none of the three headers is refused nothing.
+pub proof fn missing_headers_refuse_nothing(variants: [Variant]) {
+  claim negotiate_variants(Headers {}, variants).refused.is_empty()
+}
+
+// A cache that obeys Vary never gives a client another variant than the program would have.
+pub proof fn vary_names_enough(
+  variants: [Variant],
+  first: Headers,
+  second: Headers,
+  names_accept: Bool,
+  names_language: Bool,
+  names_encoding: Bool,
+) {
+  require vary(variants) == vary_naming(names_accept, names_language, names_encoding)
+  require if names_accept { first.accept == second.accept }
+  require if names_language { first.accept_language == second.accept_language }
+  require if names_encoding { first.accept_encoding == second.accept_encoding }
+  require negotiate_variants(first, variants) returns ranking and ranking.best() is not none
+  require negotiate_variants(second, variants) returns ranking and ranking.best() is not none
+
+  spec one = negotiate_variants(first, variants).accepted[0].variant_index
+  spec other = negotiate_variants(second, variants).accepted[0].variant_index
+
+  claim one == other
+
+  // Each request accepts the other's choice, and the two requests put that pair in the same order.
+  spec a = first.parse()
+  spec b = second.parse()
+  prove if names_accept { identical(a.accept, b.accept) }
+  prove if names_language { identical(a.accept_language, b.accept_language) }
+  prove if names_encoding { identical(a.accept_encoding, b.accept_encoding) }
+  prove if not names_accept { variants[one].media_type == variants[other].media_type }
+  prove if not names_language { variants[one].language == variants[other].language }
+  prove if not names_encoding { variants[one].coding == variants[other].coding }
+  if not names_accept {
+    equal_types_are_alike(a.accept, variants[one].media_type, variants[other].media_type)
+    equal_types_are_alike(b.accept, variants[one].media_type, variants[other].media_type)
+  }
+
+  a_passing_variant_gets_an_answer(a, variants, other)
+  a_passing_variant_gets_an_answer(b, variants, one)
+}
+
+// Two types may be equal and have their parameters in different orders.
+proof fn equal_types_are_alike(header: List<Preference>?, a: MediaType, b: MediaType) {
+  require a == b
+
+  claim identical(type_entry(header, a), type_entry(header, b))
+
+  if header is some(list) {
+    prove every entry in list { covers(entry, a) == covers(entry, b) }
+    prove every index in 0..list.size { decides(list, index, a) == decides(list, index, b) }
+    prove deciding_index(list, a) == deciding_index(list, b)
+  }
+}
+
+spec fn is_refused_by_name(list: [NamePreference], name: Text) -> Bool {
+  (any entry in list { entry.name?.value == name }) and every entry in list {
+    if entry.name?.value == name { entry.weight == 0 }
+  }
+}
+
 // `rank` claims that each offer is counted once. This turns that count into an item of a list.
 proof fn is_listed(preferences: [Preference], offers: [MediaType], index: Size) {
   require index < offers.size
@@ -112,6 +231,17 @@ proof fn is_listed(preferences: [Preference], offers: [MediaType], index: Size) 
 
   claim (any choice in ranking.accepted { choice.offer_index == index })
     or any refusal in ranking.refused { refusal.offer_index == index }
+}
+
+proof fn variant_is_listed(headers: ParsedHeaders, variants: [Variant], index: Size) {
+  require index < variants.size
+
+  spec ranking = rank_variants(headers, variants)
+
+  claim (any choice in ranking.accepted { choice.variant_index == index })
+    or any refusal in ranking.refused { refusal.variant_index == index }
+
+  prove times_ranked(ranking, index) == 1
 }
 
 spec fn names(entry: Preference, offer: MediaType) -> Bool {

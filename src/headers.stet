@@ -107,13 +107,26 @@ fn parse_lines<Entry: Owned>(
 // Returns the value for a response's Vary header, which may be empty. Pass all the variants that
 // are ranked, and not just those that one request accepts.
 pub fn vary(variants: [Variant]) -> Text {
-  Header.all
-    .filter(header => varies_by(variants, header))
-    .map(header => header.field_name)
-    .join(", ")
+  claim result
+    == vary_naming(types_differ(variants), languages_differ(variants), any_is_coded(variants))
+
+  var value = ""
+  for header in [Header.accept, :accept_language, :accept_encoding] {
+    if not varies_by(variants, header) { continue }
+    if not value.is_empty() { value.add(", ") }
+    value.add(header.field_name)
+  }
+
+  value
 }
 
 fn varies_by(variants: [Variant], header: Header) -> Bool {
+  claim result == match header {
+    :accept => types_differ(variants)
+    :accept_language => languages_differ(variants)
+    :accept_encoding => any_is_coded(variants)
+  }
+
   variants.any(variant => match header {
     :accept => variant.media_type != variants[0].media_type
     :accept_language => variant.language != variants[0].language
@@ -122,6 +135,36 @@ fn varies_by(variants: [Variant], header: Header) -> Bool {
     // it.
     :accept_encoding => not variant.coding.is_identity()
   })
+}
+
+pub spec fn types_differ(variants: [Variant]) -> Bool {
+  any a in variants {
+    any b in variants { a.media_type != b.media_type }
+  }
+}
+
+pub spec fn languages_differ(variants: [Variant]) -> Bool {
+  any a in variants {
+    any b in variants { a.language != b.language }
+  }
+}
+
+pub spec fn any_is_coded(variants: [Variant]) -> Bool {
+  any variant in variants { variant.coding.name != "identity" }
+}
+
+// The value of Vary that names just these headers.
+pub spec fn vary_naming(accept: Bool, language: Bool, encoding: Bool) -> [u8] {
+  match (accept, language, encoding) {
+    (false, false, false) => ""
+    (false, false, true) => "Accept-Encoding"
+    (false, true, false) => "Accept-Language"
+    (false, true, true) => "Accept-Language, Accept-Encoding"
+    (true, false, false) => "Accept"
+    (true, false, true) => "Accept, Accept-Encoding"
+    (true, true, false) => "Accept, Accept-Language"
+    (true, true, true) => "Accept, Accept-Language, Accept-Encoding"
+  }
 }
 
 pub spec fn is_accept(lines: [Text]) -> Bool {

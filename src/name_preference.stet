@@ -7,6 +7,9 @@ pub type NamePreference {
   pub readonly name: Frozen<Text>?,
   pub readonly weight: Weight,
 }
+  // This makes any name a longer match than `*`.
+  claim if @name is some(name) { not name.value.is_empty() }
+
   // An entry comes from a client and may be sent back, so it mustn't be able to start a new header.
   claim if @name is some(name) { grammar.fits_header(name.value) }
 

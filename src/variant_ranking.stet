@@ -51,11 +51,7 @@ pub fn negotiate_variants(headers: Headers, variants: [Variant]) -> VariantRanki
 pub fn rank_variants(headers: ParsedHeaders, variants: [Variant]) -> VariantRanking {
   claim every choice in result.accepted { is_right_variant_choice(choice, headers, variants) }
   claim every refusal in result.refused { is_right_variant_refusal(refusal, headers, variants) }
-  claim every index in 0..variants.size {
-    result.accepted.count(choice => choice.variant_index == index)
-        + result.refused.count(refusal => refusal.variant_index == index)
-      == 1
-  }
+  claim every index in 0..variants.size { times_ranked(result, index) == 1 }
 
   claim every later in 0..result.accepted.size {
     every earlier in 0..later {
@@ -118,6 +114,11 @@ fn Verdicts.refusal(self, variant: Variant, variant_index: Size) -> VariantRefus
   if @language.is_refusal() { reasons.push(:accept_language(@language.preference)) }
   if @coding.is_refusal() { reasons.push(:accept_encoding(@coding.preference)) }
   VariantRefusal { variant, variant_index, reasons }
+}
+
+pub spec fn times_ranked(ranking: VariantRanking, index: Int) -> Int {
+  ranking.accepted.count(choice => choice.variant_index == index)
+    + ranking.refused.count(refusal => refusal.variant_index == index)
 }
 
 pub spec fn passes(headers: ParsedHeaders, variant: Variant) -> Bool {
