@@ -196,6 +196,7 @@ pub proof fn vary_names_enough(
   prove if not names_language { variants[one].language == variants[other].language }
   prove if not names_encoding { variants[one].coding == variants[other].coding }
   if not names_accept {
+    // Neither request can tell the two types apart.
     equal_types_are_alike(a.accept, variants[one].media_type, variants[other].media_type)
     equal_types_are_alike(b.accept, variants[one].media_type, variants[other].media_type)
   }
@@ -212,8 +213,6 @@ proof fn equal_types_are_alike(header: List<Preference>?, a: MediaType, b: Media
 
   if header is some(list) {
     prove every entry in list { covers(entry, a) == covers(entry, b) }
-    prove every index in 0..list.size { decides(list, index, a) == decides(list, index, b) }
-    prove deciding_index(list, a) == deciding_index(list, b)
   }
 }
 

@@ -154,10 +154,5 @@ proof fn parts_fit_header(text: [u8]) {
 
   claim if every part in text.parts('-') { fits_header(part) } { fits_header(text) }
 
-  if text.find('-') is some(at) {
-    parts_join(text[..at], '-', text[at + 1..])
-    parts_fit_header(text[at + 1..])
-  } else {
-    parts_one(text, '-')
-  }
+  if text.find('-') is some(at) { parts_fit_header(text[at + 1..]) }
 }

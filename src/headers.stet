@@ -91,9 +91,6 @@ fn parse_lines<Entry: Owned>(
 
   var preferences = List<Entry>()
   for line_index, line in lines {
-    invariant every earlier in lines[..line_index] { parse_line(earlier) succeeds }
-    invariant identical(preferences, lines[..line_index].flat_map(earlier => parse_line(earlier)))
-
     more = parse_line(line) catch error {
       fail HeaderError { header, line_index, problem: error.problem, offset: error.offset }
     }

@@ -83,7 +83,6 @@ fn parse_name_preference(text: Str, kind: NameKind) -> NamePreference {
   }
 
   if not parameters.is_empty() { fail ParseError { problem: :misplaced_parameter, offset } }
-  proof grammar.item_fits_header(text)
   NamePreference {
     name: if is_wildcard { none } else { Frozen.of(name) },
     weight: weight else weights.full,
