@@ -1,5 +1,6 @@
 // Parses media types and weighted preference lists, such as an HTTP Accept header, and picks the
-// best format that a program can offer.
+// best format that a program can offer. With Accept-Language and Accept-Encoding, it also picks
+// among variants that differ in language and compression.
 
 pub module
 

@@ -22,8 +22,7 @@ pub data ParsedHeaders {
   accept_encoding: List<NamePreference>?,
 }
 
-// Where a header is malformed. Lines count from 0, and the offset is in bytes from the line's
-// start.
+// Where a header is malformed. Lines count from 0, and the offset is in bytes within the line.
 pub data HeaderError { header: Header, line_index: Size, problem: Problem, offset: Size }
 
 // The message never repeats the client's text, so it's safe to log or to send back.
@@ -128,8 +127,7 @@ fn varies_by(variants: [Variant], header: Header) -> Bool {
     :accept => variant.media_type != variants[0].media_type
     :accept_language => variant.language != variants[0].language
 
-    // Even a lone coded variant counts, so that a cache won't give it to a client that can't read
-    // it.
+    // Even a lone coded variant counts, or a cache would give it to clients that can't read it.
     :accept_encoding => not variant.coding.is_identity()
   })
 }

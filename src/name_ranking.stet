@@ -101,8 +101,7 @@ fn outcome_at<Offer: Copy + Owned>(
   NameOutcome { offer: offers[index], offer_index: index, preference: verdicts[index].preference }
 }
 
-// Whether each offer is listed once, in the right list and the right place, with its deciding
-// entry.
+// Whether each offer is listed once, in the right list and place, with its deciding entry.
 pub spec fn is_right_ranking<Offer: Copy + Owned>(
   ranking: NameRanking<Offer>,
   offers: [Offer],

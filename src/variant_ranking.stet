@@ -13,8 +13,7 @@ pub data VariantChoice {
 // A variant that mustn't be sent, and every header that refused it, in the order of `Header`.
 pub data VariantRefusal { variant: Variant, variant_index: Size, reasons: List<Reason> }
 
-// A header that refused a variant, with the entry that weighted it zero, or none if nothing
-// matched.
+// A header that refused a variant, with its entry of weight zero, or none if nothing matched.
 pub type Reason =
   | accept(Preference?)
   | accept_language(NamePreference?)
@@ -88,8 +87,7 @@ fn judge_variant(headers: ParsedHeaders, variant: Variant) -> Verdicts {
   }
 }
 
-// The three scores are the digits of one number, so a later header only breaks an earlier one's
-// tie.
+// The three scores are the digits of one number, so a later header can only break a tie.
 fn Verdicts.score(self) -> Size {
   if @media_type.is_refusal() or @language.is_refusal() or @coding.is_refusal() {
     return refused_score
