@@ -1,7 +1,7 @@
 # Notes
 
 ## Open questions
-None.
+- Should the default language override a reader's `q=0`? The ticket for it makes no exception, but rule 7 forbids it, so it doesn't. With the default `en`, neither `fr, en;q=0` nor `fr, *;q=0` gets the English page.
 
 ## Rules that must always hold
 When formats alone are ranked:
@@ -18,9 +18,11 @@ In every header:
 
 When variants are ranked:
 
-7. I'm never sent a variant whose type, language or coding has a deciding entry of weight zero. If any variant passes all three headers, I get one.
+7. I'm never sent a variant whose type, language or coding has a deciding entry of weight zero. If any variant passes all three headers, I get one. A default language doesn't override a zero.
 8. Two requests that agree on the headers that Vary names, and that both get a variant, get the same one.
 9. Each variant appears exactly once in a ranking.
+10. If the program names no default language, or I'd already get some variant that has a language, my ranking is just what it is without a default.
+11. A fallback is always in the default language, and always passes Accept and Accept-Encoding.
 
 ## Other rules
 Where SPEC.md is silent about media types, the package follows RFC 9110, sections 8.3.1 and 12.5.1.
@@ -59,3 +61,11 @@ Where SPEC.md is silent about media types, the package follows RFC 9110, section
 - Refused variants stay in the program's order. Each gives every header that refused it, with the zero entry or the fact that nothing matched.
 - Languages alone, or codings alone, are ranked by the same rules.
 - Vary names `Accept` if the variants' media types differ (the order of parameters is no difference), `Accept-Language` if their languages differ (having none counts as one), and `Accept-Encoding` if any isn't `identity`, in that order.
+
+### The default language
+- A program may name one default tag when it ranks variants, or languages alone. It steps in when no variant that has a language would otherwise be accepted.
+- A variant is in the default language if its tag equals the default, ignoring case, so `en` doesn't cover `en-US`. A default that no variant has changes nothing.
+- When the default steps in, Accept-Language no longer refuses a variant in it for matching nothing. That variant is accepted as a fallback if it passes the other two headers, and is otherwise refused by those alone.
+- A variant in the default language whose deciding entry is zero, even `*;q=0`, stays refused, with that entry as a reason. `en-GB;q=0` doesn't decide for `en`, so `en` can still be a fallback.
+- In language, a fallback ranks above a variant with no language. The type's weight still comes first.
+- Each accepted variant or language says whether it's a fallback. A fallback names no language entry, and names the other headers' entries as usual.
