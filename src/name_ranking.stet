@@ -2,7 +2,12 @@ part of mediatypes
 
 // A language or a coding, its position in the list that was ranked, and its deciding entry, if any.
 // For one that was refused, that's the entry that weighted it zero, or none if nothing matched.
-pub data NameOutcome<Offer> { offer: Offer, offer_index: Size, preference: NamePreference? }
+pub data NameOutcome<Offer> {
+  offer: Offer,
+  offer_index: Size,
+  preference: NamePreference?,
+  is_fallback: Bool = false,  // Whether it's accepted only because it's the default language.
+}
 
 // Each offer is in just one of these lists.
 pub type NameRanking<Offer> {
@@ -18,8 +23,12 @@ pub fn NameRanking.best<Offer: Copy>(self) -> NameOutcome<Offer>? {
 }
 
 // Ranks languages alone, by the lines of Accept-Language. Pass no lines if the header is missing.
-pub fn negotiate_languages(lines: [Text], offers: [Language]) -> NameRanking<Language>
-    fails HeaderError {
+// If none would be accepted, the default language is, unless the client weighted it zero.
+pub fn negotiate_languages(
+  lines: [Text],
+  offers: [Language],
+  default_language: Language? = none,
+) -> NameRanking<Language> fails HeaderError {
   claim terminates
   claim if parse_name_header(lines, :language) fails error { fails error }
   claim if parse_name_header(lines, :language) returns parsed {
@@ -34,7 +43,14 @@ pub fn negotiate_languages(lines: [Text], offers: [Language]) -> NameRanking<Lan
   }
 
   header = parse_name_header(lines, :language)
-  rank_names(offers, offers.map(offer => judge_language(header, offer)))
+  var verdicts = offers.map(offer => judge_language(header, offer))
+  if default_language is some(fallback) and verdicts.all(verdict => verdict.is_refusal()) {
+    for index, offer in offers {
+      if offer == fallback { verdicts[index].fall_back() }
+    }
+  }
+
+  rank_names(offers, verdicts)
 }
 
 // Ranks codings alone, by the lines of Accept-Encoding. Pass no lines if the header is missing.
@@ -98,7 +114,12 @@ fn outcome_at<Offer: Copy + Owned>(
 ) -> NameOutcome<Offer> {
   proved require index < offers.size and index < verdicts.size
 
-  NameOutcome { offer: offers[index], offer_index: index, preference: verdicts[index].preference }
+  NameOutcome {
+    offer: offers[index],
+    offer_index: index,
+    preference: verdicts[index].preference,
+    is_fallback: verdicts[index].is_fallback,
+  }
 }
 
 // Whether each offer is listed once, in the right list and place, with its deciding entry.

@@ -3,14 +3,22 @@ import mediatypes {
 }
 
 fn describe<Offer: Shown>(outcomes: [NameOutcome<Offer>]) -> List<Text> {
-  outcomes.map(outcome => match outcome.preference {
-    some(entry) => "{outcome.offer} by {entry}"
-    none => "{outcome.offer}"
+  outcomes.map(outcome => {
+    mark = if outcome.is_fallback { " as a fallback" } else { "" }
+    match outcome.preference {
+      some(entry) => "{outcome.offer} by {entry}{mark}"
+      none => "{outcome.offer}{mark}"
+    }
   })
 }
 
 fn languages(lines: [Text], tags: Str = "en en-US en-GB eng") -> NameRanking<Language> {
   negotiate_languages(lines, tags.words().map(tag => Language.parse(tag)))
+}
+
+fn with_default(default_tag: Str, lines: [Text], tags: Str) -> NameRanking<Language> {
+  offers = tags.words().map(tag => Language.parse(tag))
+  negotiate_languages(lines, offers, Language.parse(default_tag))
 }
 
 fn codings(lines: [Text], names: Str = "identity gzip br") -> NameRanking<Coding> {
@@ -84,6 +92,33 @@ test "a malformed Accept-Language fails, even with no offers" {
     problem: :expected_language,
     offset: 4,
   }
+}
+
+test "if no language would be accepted, just the default is, as a fallback" {
+  ranking = with_default(each("en", "EN"), [each("fr", "", "en-GB;q=0")], "de en-US en")
+  expect describe(ranking.accepted) == ["en as a fallback"]
+  expect describe(ranking.refused) == ["de", "en-us"]
+}
+
+test "a default that's offered twice is a fallback twice" {
+  expect with_default("en", ["fr"], "en de en").accepted.map(outcome => outcome.offer_index)
+    == [0, 2]
+}
+
+test "a default that isn't offered changes nothing" {
+  ranking = with_default(each("es", "en-GB"), ["fr"], "de en-US en")
+  expect ranking.best() is none and ranking == languages(["fr"], "de en-US en")
+}
+
+test "the default changes nothing if some language is accepted" {
+  lines: List<Text> = [each("fr, de;q=0.001", "de-CH", "en-GB", "en", "*")]
+  expect with_default("en", lines, "de en") == languages(lines, "de en")
+  expect with_default("en", [], "de en") == languages([], "de en")
+}
+
+test "a default that the client weighted zero stays refused" {
+  entry = each("en-us;q=0", "en;q=0", "*;q=0")
+  expect describe(with_default("en-US", ["fr, {entry}"], "en-US").refused) == ["en-us by {entry}"]
 }
 
 test "identity is accepted below every weight, and no other coding is accepted unasked" {

@@ -108,6 +108,13 @@ fn model_language(lines: Lines, language: Tag?) -> Answer {
   answer_by(found)
 }
 
+// Pass the default language as `fallback` only if it steps in.
+fn model_language_or_fallback(lines: Lines, language: Tag?, fallback: Tag?) -> Answer {
+  answer = model_language(lines, language)
+  is_unmatched = answer == Answer { is_refused: true }
+  if is_unmatched and language == fallback { Answer { entry: "- fallback" } } else { answer }
+}
+
 fn model_coding(lines: Lines, compression: Compression) -> Answer {
   if lines.is_empty() {
     return Answer { standing: (if compression is :identity { 1 } else { 0 }, 0) }
@@ -142,8 +149,15 @@ fn show<Shape: Shown>(entry: Shape?) -> Text {
   if entry is some(found) { "{found}" } else { "-" }
 }
 
+fn mark(is_fallback: Bool) -> Str {
+  if is_fallback { " fallback" } else { "" }
+}
+
 fn describe<Name: Shown>(ranking: NameRanking<Name>) -> (List<Text>, List<Text>) {
-  accepted = ranking.accepted.map(outcome => "{outcome.offer_index} {show(outcome.preference)}")
+  accepted = ranking.accepted.map(outcome => {
+    "{outcome.offer_index} {show(outcome.preference)}{mark(outcome.is_fallback)}"
+  })
+
   refused = ranking.refused.map(outcome => "{outcome.offer_index} 0:{show(outcome.preference)}")
   (accepted, refused)
 }
@@ -184,6 +198,18 @@ test "languages alone agree with the model" (lines: Lines, tags: List<Tag>) {
   offers = tags.map(tag => Language.parse(tag.written))
   expect describe(negotiate_languages(texts(lines, language_names), offers))
     == model_ranking(tags.map(tag => [model_language(lines, tag)].list()))
+}
+
+test "languages alone, with a default, agree with the model" (lines: Lines, tags: List<Tag>) {
+  default_tag = each(Tag.all)
+  offers = tags.map(tag => Language.parse(tag.written))
+  ranking =
+    negotiate_languages(texts(lines, language_names), offers, Language.parse(default_tag.written))
+
+  steps_in = tags.all(tag => model_language(lines, tag).is_refused)
+  fallback: Tag? = if steps_in { default_tag } else { none }
+  expect describe(ranking)
+    == model_ranking(tags.map(tag => [model_language_or_fallback(lines, tag, fallback)].list()))
 }
 
 test "codings alone agree with the model" (lines: Lines, compressions: List<Compression>) {
