@@ -1,13 +1,14 @@
 part of mediatypes
 
-// A variant that passes all three headers, its position in the list that was ranked, and each
-// header's deciding entry, if any.
+// A variant that may be sent, its position in the list that was ranked, and each header's deciding
+// entry, if any.
 pub data VariantChoice {
   variant: Variant,
   variant_index: Size,
   type_preference: Preference?,
   language_preference: NamePreference?,
   coding_preference: NamePreference?,
+  is_fallback: Bool = false,  // Whether it's accepted only because it's in the default language.
 }
 
 // A variant that mustn't be sent, and every header that refused it, in the order of `Header`.
@@ -33,21 +34,29 @@ pub fn VariantRanking.best(self) -> VariantChoice? {
 }
 
 // Ranks variants by their type's weight, then their language's, and then their coding's. Put your
-// own favorite first, since it wins a tie.
-pub fn negotiate_variants(headers: Headers, variants: [Variant]) -> VariantRanking
-    fails HeaderError {
+// own favorite first, since it wins a tie. If no variant that has a language would be accepted,
+// those in the default language needn't be asked for, though a weight of zero still refuses them.
+pub fn negotiate_variants(
+  headers: Headers,
+  variants: [Variant],
+  default_language: Language? = none,
+) -> VariantRanking fails HeaderError {
   claim terminates
   claim if headers.parse() returns parsed {
-    succeeds and identical(result, rank_variants(parsed, variants))
+    succeeds and identical(result, rank_variants(parsed, variants, default_language))
   }
 
   claim if headers.parse() fails error { fails error }
 
-  rank_variants(headers.parse(), variants)
+  rank_variants(headers.parse(), variants, default_language)
 }
 
 // Ranks variants by headers that are already parsed. It compares each variant with each entry.
-pub fn rank_variants(headers: ParsedHeaders, variants: [Variant]) -> VariantRanking {
+pub fn rank_variants(
+  headers: ParsedHeaders,
+  variants: [Variant],
+  default_language: Language? = none,
+) -> VariantRanking {
   claim every choice in result.accepted { is_right_variant_choice(choice, headers, variants) }
   claim every refusal in result.refused { is_right_variant_refusal(refusal, headers, variants) }
   claim every index in 0..variants.size { times_ranked(result, index) == 1 }
@@ -64,7 +73,13 @@ pub fn rank_variants(headers: ParsedHeaders, variants: [Variant]) -> VariantRank
     }
   }
 
-  verdicts = variants.map(variant => judge_variant(headers, variant))
+  var verdicts = variants.map(variant => judge_variant(headers, variant))
+  if default_language is some(fallback) and not accepts_a_language(variants, verdicts) {
+    for index, variant in variants {
+      if variant.language == fallback { verdicts[index].language.fall_back() }
+    }
+  }
+
   positions = order.by_score(verdicts.map(verdict => verdict.score()))
   VariantRanking {
     accepted: positions.accepted.map(index => verdicts[index].choice(variants[index], index)),
@@ -87,6 +102,16 @@ fn judge_variant(headers: ParsedHeaders, variant: Variant) -> Verdicts {
   }
 }
 
+fn accepts_a_language(variants: [Variant], verdicts: [Verdicts]) -> Bool {
+  proved require variants.size == verdicts.size
+
+  for index, variant in variants {
+    if variant.language is not none and verdicts[index].score() != refused_score { return true }
+  }
+
+  false
+}
+
 // The three scores are the digits of one number, so a later header can only break a tie.
 fn Verdicts.score(self) -> Size {
   if @media_type.is_refusal() or @language.is_refusal() or @coding.is_refusal() {
@@ -103,6 +128,7 @@ fn Verdicts.choice(self, variant: Variant, variant_index: Size) -> VariantChoice
     type_preference: @media_type.preference,
     language_preference: @language.preference,
     coding_preference: @coding.preference,
+    is_fallback: @language.is_fallback,
   }
 }
 

@@ -162,12 +162,21 @@ fn describe<Name: Shown>(ranking: NameRanking<Name>) -> (List<Text>, List<Text>)
   (accepted, refused)
 }
 
+// Has a test run with no default, and with each tag as the default.
+fn each_default() -> Tag? {
+  if each(false, true) { each(Tag.all) } else { none }
+}
+
+fn language_of(tag: Tag?) -> Language? { Language.parse((try tag).written) }
+
 test "a ranking of variants agrees with the model" (request: Request, offers: List<Offer>) {
-  ranking = negotiate_variants(headers_of(request), offers.map(offer => variant_of(offer)))
+  default_tag = each_default()
+  variants = offers.map(offer => variant_of(offer))
+  ranking = negotiate_variants(headers_of(request), variants, language_of(default_tag))
   accepted = ranking.accepted.map(choice => {
     entries = [
       show(choice.type_preference),
-      show(choice.language_preference),
+      show(choice.language_preference) + mark(choice.is_fallback),
       show(choice.coding_preference),
     ]
     "{choice.variant_index} {entries.join(" ")}"
@@ -183,10 +192,18 @@ test "a ranking of variants agrees with the model" (request: Request, offers: Li
     "{refusal.variant_index}{reasons.join("")}"
   })
 
+  gets_a_language = offers.any(offer => {
+    offer.tag is not none
+      and not model_type(request.types, offer.format).is_refused
+      and not model_language(request.languages, offer.tag).is_refused
+      and not model_coding(request.codings, offer.compression).is_refused
+  })
+
+  fallback = if gets_a_language { none } else { default_tag }
   answers: List<List<Answer>> = offers.map(
     offer => [
       model_type(request.types, offer.format),
-      model_language(request.languages, offer.tag),
+      model_language_or_fallback(request.languages, offer.tag, fallback),
       model_coding(request.codings, offer.compression),
     ].list()
   )
@@ -241,8 +258,9 @@ test "requests that agree on what Vary names get the same variant" (
   if named.has("Accept-Language") { later.accept_language = cached.accept_language }
   if named.has("Accept-Encoding") { later.accept_encoding = cached.accept_encoding }
 
-  if negotiate_variants(cached, variants).best() is some(one)
-      and negotiate_variants(later, variants).best() is some(other) {
+  default_language = language_of(each_default())
+  if negotiate_variants(cached, variants, default_language).best() is some(one)
+      and negotiate_variants(later, variants, default_language).best() is some(other) {
     expect one.variant_index == other.variant_index
   }
 }
