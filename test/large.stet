@@ -147,6 +147,36 @@ fn run_entries_against_long_names() {
   }
 }
 
+fn run_defaults() {
+  english = Language.parse("en")
+  variants = [Variant.parse("text/html", "de"), Variant.parse("text/html", "en")]
+
+  run_case("a default, after many entries that match nothing", () => {
+    headers = Headers { accept_language: ["fr-FR;q=0.5, ".repeat(repeats)] }
+    negotiate_variants(headers, variants, english).best()?.variant_index == 1
+      and negotiate_languages(headers.accept_language, [english], english).best() is not none
+  })
+
+  many = List.filled_by(repeats, index => variants[index % 2])
+  languages = many.filter_map(variant => variant.language)
+  french = Headers { accept_language: ["fr"] }
+
+  run_case("many fallbacks", () => {
+    odd = List.filled_by(repeats / 2, n => 2 * n + 1)
+    ranking = negotiate_variants(french, many, english)
+    alone = negotiate_languages(french.accept_language, languages, english)
+    ranking.accepted.map(choice => Int(choice.variant_index)) == odd
+      and alone.accepted.map(outcome => Int(outcome.offer_index)) == odd
+  })
+
+  // The default mustn't be copied or read through for each variant.
+  run_case("a long default, against many variants", () => {
+    long = Language.parse("en" + "-x".repeat(repeats * 5))
+    negotiate_variants(french, many, long).best() is none
+      and negotiate_languages(french.accept_language, languages, long).best() is none
+  })
+}
+
 fn main() {
   offers = [MediaType.parse("text/html"), MediaType.parse("application/json")]
 
@@ -220,4 +250,5 @@ fn main() {
   run_entries_against_long_offers()
   run_huge_headers()
   run_entries_against_long_names()
+  run_defaults()
 }
