@@ -118,7 +118,7 @@ fn outcome_at<Offer: Copy + Owned>(
     offer: offers[index],
     offer_index: index,
     preference: verdicts[index].preference,
-    is_fallback: verdicts[index].is_fallback,
+    is_fallback: verdicts[index].is_fallback(),
   }
 }
 

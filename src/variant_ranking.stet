@@ -128,7 +128,7 @@ fn Verdicts.choice(self, variant: Variant, variant_index: Size) -> VariantChoice
     type_preference: @media_type.preference,
     language_preference: @language.preference,
     coding_preference: @coding.preference,
-    is_fallback: @language.is_fallback,
+    is_fallback: @language.is_fallback(),
   }
 }
 

@@ -10,21 +10,22 @@ const refused_score = 0
 // An offer that's accepted without an entry ranks below every weight.
 const lowest_score = 1
 
-// A fallback ranks above a variant with no language. No other language is accepted beside it.
-const fallback_score = lowest_score + 1
+// A fallback ranks above a variant with no language, and no other language is accepted beside it.
+// Nothing else has this score without an entry, so a Verdict needs no flag, which would slow every
+// ranking.
+const fallback_score = lowest_score + 2
 
 // What one header says of an offer, and the entry that decided it, if any.
-data Verdict<Entry> { score: Score, preference: Entry? = none, is_fallback: Bool = false }
+data Verdict<Entry> { score: Score, preference: Entry? = none }
 
 fn Verdict.is_refusal(self) -> Bool { @score == refused_score }
+
+fn Verdict.is_fallback(self) -> Bool { @score == fallback_score and @preference is none }
 
 // Accepts an offer in the default language, if it was only refused because nothing matched. An
 // entry of weight zero still refuses it, since the client has said that it doesn't want it.
 fn Verdict.fall_back(edit self) {
-  if @is_refusal() and @preference is none {
-    @score = fallback_score
-    @is_fallback = true
-  }
+  if @is_refusal() and @preference is none { @score = fallback_score }
 }
 
 fn score_of(weight: Weight) -> Score {
