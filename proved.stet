@@ -5,6 +5,7 @@ import ./mediatypes {
   MediaType, Preference, covers, decides, is_preference, negotiate, parse_preferences, rank,
   spells_preference, Headers, ParsedHeaders, Variant, negotiate_variants, passes, rank_variants,
   vary, vary_naming, standing_of, type_entry, times_ranked, NamePreference, deciding_index,
+  Language, fallback_for, is_sendable, is_longest_match, longest_match,
 }
 import ./src/grammar
 import ./src/weights
@@ -106,8 +107,12 @@ pub proof fn anything_gets_the_first_offer(offers: [MediaType]) {
 }
 
 // The variant that's sent is one of the program's, and none of its deciding entries says `q=0`.
-pub proof fn a_zero_is_never_sent(headers: Headers, variants: [Variant]) {
-  claim if negotiate_variants(headers, variants) returns ranking
+pub proof fn a_zero_is_never_sent(
+  headers: Headers,
+  variants: [Variant],
+  default_language: Language?,
+) {
+  claim if negotiate_variants(headers, variants, default_language) returns ranking
       and ranking.best() is some(choice) {
     (any variant in variants { identical(variant, choice.variant) })
       and choice.type_preference?.weight != 0
@@ -116,16 +121,24 @@ pub proof fn a_zero_is_never_sent(headers: Headers, variants: [Variant]) {
   }
 }
 
-// No star and no stand-in brings back a language that the client refused by its whole tag.
+// No star, stand-in or default brings back a language that the client refused by its whole tag.
 pub proof fn a_refused_language_stays_refused(
   headers: ParsedHeaders,
   variants: [Variant],
+  default_language: Language?,
   tag: Text,
 ) {
   require headers.accept_language is some(list) and is_refused_by_name(list, tag)
 
-  claim every choice in rank_variants(headers, variants).accepted {
+  claim every choice in rank_variants(headers, variants, default_language).accepted {
     choice.variant.language?.tag != tag
+  }
+
+  // The earliest entry with the whole tag decides, so the tag doesn't count as unmatched.
+  if headers.accept_language is some(list)
+      and list.find_where(entry => entry.name?.value == tag) is some(earliest) {
+    prove is_longest_match(list, earliest, tag)
+    prove longest_match(list, tag) == earliest
   }
 }
 
@@ -133,41 +146,46 @@ pub proof fn a_refused_language_stays_refused(
 pub proof fn a_refused_coding_stays_refused(
   headers: ParsedHeaders,
   variants: [Variant],
+  default_language: Language?,
   name: Text,
 ) {
   require headers.accept_encoding is some(list) and is_refused_by_name(list, name)
 
-  claim every choice in rank_variants(headers, variants).accepted {
+  claim every choice in rank_variants(headers, variants, default_language).accepted {
     choice.variant.coding.name != name
   }
 }
 
-// If a variant passes all three headers, the client gets one that's better, or as good and no
-// later.
+// If a variant passes all three headers, or can be a fallback, the client gets one that's better,
+// or as good and no later.
 pub proof fn a_passing_variant_gets_an_answer(
   headers: ParsedHeaders,
   variants: [Variant],
+  default_language: Language?,
   rival: Size,
 ) {
-  require rival < variants.size and passes(headers, variants[rival])
+  spec fallback = fallback_for(headers, variants, default_language)
 
-  spec standing = standing_of(headers, variants[rival])
+  require rival < variants.size and is_sendable(headers, variants[rival], fallback)
 
-  claim rank_variants(headers, variants).best() is some(best)
-    and standing_of(headers, best.variant) >= standing
-    and if standing_of(headers, best.variant) == standing { best.variant_index <= rival }
+  spec standing = standing_of(headers, variants[rival], fallback)
 
-  variant_is_listed(headers, variants, rival)
+  claim rank_variants(headers, variants, default_language).best() is some(best)
+    and standing_of(headers, best.variant, fallback) >= standing
+    and if standing_of(headers, best.variant, fallback) == standing { best.variant_index <= rival }
+
+  variant_is_listed(headers, variants, default_language, rival)
 }
 
 // A request with none of the three headers is refused nothing.
-pub proof fn missing_headers_refuse_nothing(variants: [Variant]) {
-  claim negotiate_variants(Headers {}, variants).refused.is_empty()
+pub proof fn missing_headers_refuse_nothing(variants: [Variant], default_language: Language?) {
+  claim negotiate_variants(Headers {}, variants, default_language).refused.is_empty()
 }
 
 // A cache that obeys Vary never gives a client another variant than the program would have.
 pub proof fn vary_names_enough(
   variants: [Variant],
+  default_language: Language?,
   first: Headers,
   second: Headers,
   names_accept: Bool,
@@ -178,11 +196,13 @@ pub proof fn vary_names_enough(
   require if names_accept { first.accept == second.accept }
   require if names_language { first.accept_language == second.accept_language }
   require if names_encoding { first.accept_encoding == second.accept_encoding }
-  require negotiate_variants(first, variants) returns ranking and ranking.best() is not none
-  require negotiate_variants(second, variants) returns ranking and ranking.best() is not none
+  require negotiate_variants(first, variants, default_language) returns ranking
+    and ranking.best() is not none
+  require negotiate_variants(second, variants, default_language) returns ranking
+    and ranking.best() is not none
 
-  spec one = negotiate_variants(first, variants).accepted[0].variant_index
-  spec other = negotiate_variants(second, variants).accepted[0].variant_index
+  spec one = negotiate_variants(first, variants, default_language).accepted[0].variant_index
+  spec other = negotiate_variants(second, variants, default_language).accepted[0].variant_index
 
   claim one == other
 
@@ -201,8 +221,8 @@ pub proof fn vary_names_enough(
     equal_types_are_alike(b.accept, variants[one].media_type, variants[other].media_type)
   }
 
-  a_passing_variant_gets_an_answer(a, variants, other)
-  a_passing_variant_gets_an_answer(b, variants, one)
+  a_passing_variant_gets_an_answer(a, variants, default_language, other)
+  a_passing_variant_gets_an_answer(b, variants, default_language, one)
 }
 
 // Two types may be equal and have their parameters in different orders.
@@ -232,10 +252,15 @@ proof fn is_listed(preferences: [Preference], offers: [MediaType], index: Size) 
     or any refusal in ranking.refused { refusal.offer_index == index }
 }
 
-proof fn variant_is_listed(headers: ParsedHeaders, variants: [Variant], index: Size) {
+proof fn variant_is_listed(
+  headers: ParsedHeaders,
+  variants: [Variant],
+  default_language: Language?,
+  index: Size,
+) {
   require index < variants.size
 
-  spec ranking = rank_variants(headers, variants)
+  spec ranking = rank_variants(headers, variants, default_language)
 
   claim (any choice in ranking.accepted { choice.variant_index == index })
     or any refusal in ranking.refused { refusal.variant_index == index }

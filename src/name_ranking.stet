@@ -32,21 +32,24 @@ pub fn negotiate_languages(
   claim terminates
   claim if parse_name_header(lines, :language) fails error { fails error }
   claim if parse_name_header(lines, :language) returns parsed {
+    is_any_wanted = any offer in offers { passes_language(parsed, offer) }
+    fallback = if is_any_wanted { none } else { default_language }
     succeeds
       and is_right_ranking(
         result,
         offers,
         offer => language_entry(parsed, offer),
-        offer => passes_language(parsed, offer),
+        offer => passes_language(parsed, offer) or falls_back(parsed, offer, fallback),
         offer => language_standing(parsed, offer),
+        offer => falls_back(parsed, offer, fallback),
       )
   }
 
   header = parse_name_header(lines, :language)
   var verdicts = offers.map(offer => judge_language(header, offer))
-  if default_language is some(fallback) and verdicts.all(verdict => verdict.is_refusal()) {
+  if default_language is some(language) and verdicts.all(verdict => verdict.is_refusal()) {
     for index, offer in offers {
-      if offer == fallback { verdicts[index].fall_back() }
+      if offer == language { verdicts[index].fall_back() }
     }
   }
 
@@ -65,6 +68,7 @@ pub fn negotiate_codings(lines: [Text], offers: [Coding]) -> NameRanking<Coding>
         offer => coding_entry(parsed, offer),
         offer => passes_coding(parsed, offer),
         offer => coding_standing(parsed, offer),
+        _ => false,
       )
   }
 
@@ -85,6 +89,7 @@ fn rank_names<Offer: Copy + Owned>(
     outcome.offer_index < offers.size
       and identical(outcome.offer, offers[outcome.offer_index])
       and identical(outcome.preference, verdicts[outcome.offer_index].preference)
+      and outcome.is_fallback == verdicts[outcome.offer_index].is_fallback()
   }
 
   claim every outcome in result.accepted { verdicts[outcome.offer_index].score > 0 }
@@ -122,19 +127,21 @@ fn outcome_at<Offer: Copy + Owned>(
   }
 }
 
-// Whether each offer is listed once, in the right list and place, with its deciding entry.
+// Whether each offer is listed once, in the right list and place, with its deciding entry and mark.
 pub spec fn is_right_ranking<Offer: Copy + Owned>(
   ranking: NameRanking<Offer>,
   offers: [Offer],
   entry_for: fn(Offer) -> NamePreference?,
   is_acceptable: fn(Offer) -> Bool,
   standing: fn(Offer) -> (Int, Bool),
+  is_fallback: fn(Offer) -> Bool,
 ) -> Bool {
   lists_each_once(ranking, offers.size)
     and (every outcome in ranking.accepted + ranking.refused {
       outcome.offer_index < offers.size
         and identical(outcome.offer, offers[outcome.offer_index])
         and identical(outcome.preference, entry_for(outcome.offer))
+        and outcome.is_fallback == is_fallback(outcome.offer)
     })
     and (every outcome in ranking.accepted { is_acceptable(outcome.offer) })
     and (every outcome in ranking.refused { not is_acceptable(outcome.offer) })

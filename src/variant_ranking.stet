@@ -57,13 +57,21 @@ pub fn rank_variants(
   variants: [Variant],
   default_language: Language? = none,
 ) -> VariantRanking {
-  claim every choice in result.accepted { is_right_variant_choice(choice, headers, variants) }
-  claim every refusal in result.refused { is_right_variant_refusal(refusal, headers, variants) }
+  spec fallback = fallback_for(headers, variants, default_language)
+
+  claim every choice in result.accepted {
+    is_right_variant_choice(choice, headers, variants, fallback)
+  }
+
+  claim every refusal in result.refused {
+    is_right_variant_refusal(refusal, headers, variants, fallback)
+  }
+
   claim every index in 0..variants.size { times_ranked(result, index) == 1 }
 
   claim every later in 0..result.accepted.size {
     every earlier in 0..later {
-      comes_before(headers, result.accepted[earlier], result.accepted[later])
+      comes_before(headers, result.accepted[earlier], result.accepted[later], fallback)
     }
   }
 
@@ -74,9 +82,9 @@ pub fn rank_variants(
   }
 
   var verdicts = variants.map(variant => judge_variant(headers, variant))
-  if default_language is some(fallback) and not accepts_a_language(variants, verdicts) {
+  if default_language is some(language) and not accepts_a_language(variants, verdicts) {
     for index, variant in variants {
-      if variant.language == fallback { verdicts[index].language.fall_back() }
+      if variant.language == language { verdicts[index].language.fall_back() }
     }
   }
 
@@ -151,21 +159,49 @@ pub spec fn passes(headers: ParsedHeaders, variant: Variant) -> Bool {
     and passes_coding(headers.accept_encoding, variant.coding)
 }
 
-// A greater tuple is better.
+// The default language if it steps in, which it does when no variant that has a language passes.
+pub spec fn fallback_for(
+  headers: ParsedHeaders,
+  variants: [Variant],
+  default_language: Language?,
+) -> Language? {
+  gets_a_language = any variant in variants {
+    variant.language is not none and passes(headers, variant)
+  }
+
+  if gets_a_language { none } else { default_language }
+}
+
+pub spec fn is_sendable(headers: ParsedHeaders, variant: Variant, fallback: Language?) -> Bool {
+  passes(headers, variant)
+    or (falls_back(headers.accept_language, variant.language, fallback)
+      and passes_type(headers.accept, variant.media_type)
+      and passes_coding(headers.accept_encoding, variant.coding))
+}
+
+// A greater tuple is better. A fallback and a variant with no language both lack a language entry,
+// so the third part puts the fallback first.
 pub spec fn standing_of(
   headers: ParsedHeaders,
   variant: Variant,
-) -> (Int, (Int, Bool), (Int, Bool)) {
+  fallback: Language?,
+) -> (Int, (Int, Bool), Bool, (Int, Bool)) {
   (
     type_standing(headers.accept, variant.media_type),
     language_standing(headers.accept_language, variant.language),
+    falls_back(headers.accept_language, variant.language, fallback),
     coding_standing(headers.accept_encoding, variant.coding),
   )
 }
 
-pub spec fn comes_before(headers: ParsedHeaders, a: VariantChoice, b: VariantChoice) -> Bool {
-  standing_of(headers, a.variant) > standing_of(headers, b.variant)
-    or (standing_of(headers, a.variant) == standing_of(headers, b.variant)
+pub spec fn comes_before(
+  headers: ParsedHeaders,
+  a: VariantChoice,
+  b: VariantChoice,
+  fallback: Language?,
+) -> Bool {
+  standing_of(headers, a.variant, fallback) > standing_of(headers, b.variant, fallback)
+    or (standing_of(headers, a.variant, fallback) == standing_of(headers, b.variant, fallback)
       and a.variant_index < b.variant_index)
 }
 
@@ -173,11 +209,13 @@ pub spec fn is_right_variant_choice(
   choice: VariantChoice,
   headers: ParsedHeaders,
   variants: [Variant],
+  fallback: Language?,
 ) -> Bool {
   variant = choice.variant
   choice.variant_index < variants.size
     and identical(variant, variants[choice.variant_index])
-    and passes(headers, variant)
+    and is_sendable(headers, variant, fallback)
+    and choice.is_fallback == falls_back(headers.accept_language, variant.language, fallback)
     and identical(choice.type_preference, type_entry(headers.accept, variant.media_type))
     and identical(
       choice.language_preference,
@@ -190,20 +228,26 @@ pub spec fn is_right_variant_refusal(
   refusal: VariantRefusal,
   headers: ParsedHeaders,
   variants: [Variant],
+  fallback: Language?,
 ) -> Bool {
   refusal.variant_index < variants.size
     and identical(refusal.variant, variants[refusal.variant_index])
-    and not passes(headers, refusal.variant)
-    and identical(refusal.reasons, reasons_against(headers, refusal.variant))
+    and not is_sendable(headers, refusal.variant, fallback)
+    and identical(refusal.reasons, reasons_against(headers, refusal.variant, fallback))
 }
 
-pub spec fn reasons_against(headers: ParsedHeaders, variant: Variant) -> List<Reason> {
+pub spec fn reasons_against(
+  headers: ParsedHeaders,
+  variant: Variant,
+  fallback: Language?,
+) -> List<Reason> {
   var reasons = List<Reason>()
   if not passes_type(headers.accept, variant.media_type) {
     reasons += [:accept(type_entry(headers.accept, variant.media_type))]
   }
 
-  if not passes_language(headers.accept_language, variant.language) {
+  if not passes_language(headers.accept_language, variant.language)
+      and not falls_back(headers.accept_language, variant.language, fallback) {
     reasons += [:accept_language(language_entry(headers.accept_language, variant.language))]
   }
 

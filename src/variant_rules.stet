@@ -41,6 +41,19 @@ pub spec fn passes_language(header: List<NamePreference>?, offer: Language?) -> 
     or (language_entry(header, offer) is some(entry) and entry.weight > 0)
 }
 
+// Whether the default language excuses an offer for matching nothing. Here and in the other rules,
+// `fallback` is the default language if it steps in, and is otherwise none.
+pub spec fn falls_back(
+  header: List<NamePreference>?,
+  offer: Language?,
+  fallback: Language?,
+) -> Bool {
+  fallback is not none
+    and offer == fallback
+    and header is not none
+    and language_entry(header, offer) is none
+}
+
 // A greater tuple is better, so a stand-in comes after a match of equal weight.
 pub spec fn language_standing(header: List<NamePreference>?, offer: Language?) -> (Int, Bool) {
   entry = language_entry(header, offer) else return (0, true)

@@ -47,6 +47,7 @@ fn judge_language(header: List<NamePreference>?, language: Language?) -> Verdict
 
   claim identical(result.preference, language_entry(header, language))
   claim (result.score > 0) == passes_language(header, language)
+  claim not result.is_fallback()
   claim if result.score > 0 {
     result.score == 2 * standing.0 + if standing.1 { 1 } else { 0 }
   }
