@@ -5,7 +5,8 @@ import ./mediatypes {
   MediaType, Preference, covers, decides, is_preference, negotiate, parse_preferences, rank,
   spells_preference, Headers, ParsedHeaders, Variant, negotiate_variants, passes, rank_variants,
   vary, vary_naming, standing_of, type_entry, times_ranked, NamePreference, deciding_index,
-  Language, fallback_for, is_sendable, is_longest_match, longest_match,
+  Language, fallback_for, is_sendable, is_longest_match, longest_match, passes_type, passes_coding,
+  covers_tag, negotiate_languages,
 }
 import ./src/grammar
 import ./src/weights
@@ -223,6 +224,78 @@ pub proof fn vary_names_enough(
 
   a_passing_variant_gets_an_answer(a, variants, default_language, other)
   a_passing_variant_gets_an_answer(b, variants, default_language, one)
+}
+
+// A reader who'd get some variant that has a language sees no sign of the default.
+pub proof fn a_served_reader_is_left_alone(
+  headers: ParsedHeaders,
+  variants: [Variant],
+  default_language: Language?,
+) {
+  spec plain = rank_variants(headers, variants)
+
+  require any choice in plain.accepted { choice.variant.language is not none }
+
+  claim identical(rank_variants(headers, variants, default_language), plain)
+}
+
+// A fallback is in the default language, passes the other two headers, and names no language entry.
+pub proof fn a_fallback_is_fit_to_send(
+  headers: ParsedHeaders,
+  variants: [Variant],
+  default_language: Language?,
+) {
+  claim every choice in rank_variants(headers, variants, default_language).accepted {
+    if choice.is_fallback {
+      default_language is not none
+        and choice.variant.language == default_language
+        and passes_type(headers.accept, choice.variant.media_type)
+        and passes_coding(headers.accept_encoding, choice.variant.coding)
+        and choice.language_preference is none
+    }
+  }
+}
+
+// The site is told to apologize for just the variants that the reader didn't ask for.
+pub proof fn only_the_unasked_are_marked(
+  headers: ParsedHeaders,
+  variants: [Variant],
+  default_language: Language?,
+) {
+  claim every choice in rank_variants(headers, variants, default_language).accepted {
+    choice.is_fallback == not passes(headers, choice.variant)
+  }
+}
+
+// A reader who weights no language zero is offered some language, if they can take the type and
+// the coding of a variant in the default one.
+pub proof fn no_reader_goes_without_a_language(
+  headers: ParsedHeaders,
+  variants: [Variant],
+  default_language: Language,
+  usable: Size,
+) {
+  require usable < variants.size and variants[usable].language == default_language
+  require passes_type(headers.accept, variants[usable].media_type)
+  require passes_coding(headers.accept_encoding, variants[usable].coding)
+  require if headers.accept_language is some(list) {
+    every entry in list { entry.weight > 0 }
+  }
+
+  claim any choice in rank_variants(headers, variants, default_language).accepted {
+    choice.variant.language is not none
+  }
+
+  prove every index in 0..variants.size {
+    (any choice in rank_variants(headers, variants, default_language).accepted {
+      choice.variant_index == index
+    })
+      or any refusal in rank_variants(headers, variants, default_language).refused {
+        refusal.variant_index == index
+      }
+  } by {
+    variant_is_listed(headers, variants, default_language, index)
+  }
 }
 
 // Two types may be equal and have their parameters in different orders.

@@ -81,12 +81,33 @@ pub fn rank_variants(
     }
   }
 
+  // Unless the default steps in, the ranking doesn't depend on it at all.
+  claim if fallback is none {
+    identical(
+      result,
+      rank_judged(variants, variants.map(variant => judge_variant(headers, variant))),
+    )
+  }
+
   var verdicts = variants.map(variant => judge_variant(headers, variant))
+  prove every index, variant in variants {
+    (verdicts[index].score() != refused_score) == passes(headers, variant)
+  }
+
+  prove accepts_a_language(variants, verdicts)
+    == any variant in variants { variant.language is not none and passes(headers, variant) }
+
   if default_language is some(language) and not accepts_a_language(variants, verdicts) {
     for index, variant in variants {
       if variant.language == language { verdicts[index].language.fall_back() }
     }
   }
+
+  rank_judged(variants, verdicts)
+}
+
+fn rank_judged(variants: [Variant], verdicts: [Verdicts]) -> VariantRanking {
+  proved require variants.size == verdicts.size
 
   positions = order.by_score(verdicts.map(verdict => verdict.score()))
   VariantRanking {
