@@ -1,5 +1,5 @@
 # mediatypes
-A Stet package for a program that can answer in several formats. It parses media types and weighted preference lists, such as HTTP's Accept header, ranks what the program offers, and names the entry that gave each offer its weight. It can choose by [language and compression](#choosing-by-language-and-compression-too) too.
+A Stet package for a program that can answer in several formats. It parses media types and weighted preference lists, such as HTTP's Accept header, ranks what the program offers, and names the entry that gave each offer its weight. It can choose by [language and compression](#choosing-by-language-and-compression-too) too, and fall back to a [default language](#a-default-language).
 
 Add it with `stet add PATH/TO/THIS/FOLDER web/mediatypes`, and then:
 
@@ -102,11 +102,11 @@ Vary: Accept, Accept-Language, Accept-Encoding
 | Call | What it gives |
 |-|-|
 | `Variant.parse(media_type, language, coding)` | A variant. The last two may be left out, for no language and `identity`. You can also build one from a MediaType, `Language.parse(tag)` and `Coding.parse(name)`. |
-| `negotiate_variants(headers, variants)` | A VariantRanking. It's short for `rank_variants(headers.parse(), variants)`. |
-| `ranking.accepted` | The acceptable variants, best first. Each has its `variant`, its `variant_index`, and its deciding entries, if any: `type_preference`, `language_preference` and `coding_preference`. |
+| `negotiate_variants(headers, variants, default_language)` | A VariantRanking. The default may be left out. It's short for `rank_variants(headers.parse(), variants, default_language)`. |
+| `ranking.accepted` | The acceptable variants, best first. Each has its `variant`, its `variant_index`, `is_fallback`, and its deciding entries, if any: `type_preference`, `language_preference` and `coding_preference`. |
 | `ranking.best()` | The first of those, or none. |
 | `ranking.refused` | The other variants, in your order. Each has `reasons`, one for each header that refused it, such as `:accept_language(entry)`. The entry is the one with a weight of zero, or none if nothing matched. |
-| `negotiate_languages(lines, languages)`, `negotiate_codings(lines, codings)` | A ranking by one header, with `accepted`, `best()` and `refused`. Each item has its `offer`, `offer_index` and deciding `preference`, if any. |
+| `negotiate_languages(lines, languages, default_language)`, `negotiate_codings(lines, codings)` | A ranking by one header, with `accepted`, `best()` and `refused`. Each item has its `offer`, `offer_index`, `is_fallback` and deciding `preference`, if any. The default may be left out. |
 | `vary(variants)` | The value of the Vary header, which may be empty. |
 
 An entry for a language or a coding is a NamePreference, with a `weight` and a name, which `entry.name?.value` gives (none for `*`). It prints as `de-ch;q=0.5` does, since tags and codings are kept in lower case.
@@ -114,6 +114,43 @@ An entry for a language or a coding is a NamePreference, with a `weight` and a n
 A malformed header fails with a `HeaderError`, which has the `header`, the `line_index` from 0, the `problem` and the byte `offset` in that line. Its message counts lines from 1.
 
 Variants are ordered by their type's weight, then their language's, then their coding's, and then your order. `en` serves `en-GB`, and `en-GB` stands in for `en` but never for `en-US`. A variant with no language, or with the `identity` coding, needn't be asked for. NOTES.md has the exact rules. As with Accept, there's no limit on size, and ranking compares each variant with each entry.
+
+## A default language
+Name a default, and a reader who asks for none of your languages still gets a page:
+
+```stet
+import web/mediatypes { Headers, Language, Variant }
+
+fn main() {
+  variants = [Variant.parse("text/html", "en"), Variant.parse("text/html", "de")]
+  headers = Headers { accept_language: ["fr-FR, fr;q=0.9"] }
+
+  ranking = mediatypes.negotiate_variants(headers, variants, Language.parse("en")) catch error {
+    Console.print("400 Bad Request: {error}")
+    return
+  }
+
+  match ranking.best() {
+    some(choice) => {
+      if choice.variant.language is some(language) { Console.print("Content-Language: {language}") }
+      if choice.is_fallback { Console.print("This page isn't available in your language") }
+    }
+    none => Console.print("406 Not Acceptable")
+  }
+}
+```
+
+That prints:
+
+```
+Content-Language: en
+This page isn't available in your language
+```
+
+- The default steps in only if no variant that has a language would be accepted. Variants with just that tag are then accepted as fallbacks, if they pass Accept and Accept-Encoding. The default `en` doesn't cover `en-US`.
+- A weight of zero still refuses. So `fr, en;q=0` and `fr, *;q=0` get no English page, and you still need to handle a `best()` of none.
+- A fallback names no language entry. It ranks above a variant with no language, unless that one's type is heavier.
+- Vary is the same with or without a default.
 
 ## What's proved
 Reading, for any text:
@@ -134,22 +171,26 @@ From end to end:
 - A printed MediaType or Preference has no CR or LF, nor any other ASCII control character but a tab. A quoted value keeps whatever isn't ASCII, including Unicode's line breaks, such as U+2028.
 - Parsing and `negotiate` always end, and nothing in the package panics, short of running out of memory.
 
-Languages, codings and variants, for any headers:
+Languages, codings and variants, for any headers, with any default language or none:
 - `Language.parse` and `Coding.parse` accept just the text that's a tag or a coding, and keep it in lower case. A printed Language, Coding or NamePreference has no ASCII control character but a tab.
 - The headers are accepted just when each entry of each line is well formed. A header is then missing just when it has no lines, and otherwise has its lines' entries in order, with the names and weights that were written.
-- Each variant appears exactly once in a ranking. It's accepted just when it passes all three headers, and then names each one's deciding entry. Otherwise it gives each header that refused it, with that header's deciding entry, if any.
-- Accepted variants are in the order above, with a stand-in after a match of equal weight, and refused ones are in your order. Languages alone and codings alone are ranked by the same rules.
+- Each variant appears exactly once in a ranking. It's accepted just when it passes all three headers or is a fallback, and then names each header's deciding entry. Otherwise it gives each header that refused it, with that header's deciding entry, if any.
+- Accepted variants are in the order above, with a stand-in after a match of equal weight and a fallback before no language, and refused ones are in your order. Languages alone and codings alone are ranked by the same rules.
 - The variant that's sent has no deciding entry of weight zero. If any variant passes all three headers, one is sent. A request with none of the headers is refused nothing.
-- If an entry names a variant's whole tag or its coding, and each such entry has a weight of zero, no `*` or stand-in brings the variant back.
+- If an entry names a variant's whole tag or its coding, and each such entry has a weight of zero, no `*`, stand-in or default brings the variant back.
+- The default steps in just when no variant that has a language passes all three headers. Accept-Language then stops refusing just those variants that have the default's tag and no deciding entry.
+- If some variant that has a language is accepted without the default, the ranking is identical with it.
+- An accepted variant is marked as a fallback just when Accept-Language would have refused it. A fallback is in the default language, passes Accept and Accept-Encoding, and names no language entry.
+- If no language entry has a weight of zero, and a variant in the default language passes the other two headers, some variant that has a language is accepted.
 - `vary` names `Accept` just when two types differ, `Accept-Language` just when two languages do, and `Accept-Encoding` just when a coding isn't `identity`. Two requests that have the same lines for the headers that it names, and that both get a variant, get the same one.
 - Reading the headers and the three `negotiate_` calls always end.
 
-The proofs stop at their definitions. "Well formed" means the grammar in src/grammar.stet, with the rules for `*` and `q` in `is_preference`, `is_name_preference` and `is_media_type`. Which entry decides for a language or a coding, and what passes, are defined in src/variant_rules.stet. That those say what RFC 9110 and NOTES.md say is only tested. The proofs also assume the claims of Stet's std and scan, and that the library code which has no proofs works as documented. No rule is left to a check at run time.
+The proofs stop at their definitions. "Well formed" means the grammar in src/grammar.stet, with the rules for `*` and `q` in `is_preference`, `is_name_preference` and `is_media_type`. Which entry decides for a language or a coding, and what passes, are defined in src/variant_rules.stet, and when the default steps in is `fallback_for`. That those say what RFC 9110 and NOTES.md say is only tested. The proofs also assume the claims of Stet's std and scan, and that the library code which has no proofs works as documented. No rule is left to a check at run time.
 
 ## What's only tested
 - Which `problem` an error reports, and just where its `offset` points. For a HeaderError, also that it's the first malformed entry, and names the right header.
 - That a printed MediaType or Preference parses back to the same value, with its parameters in order. All 1,001 weights, every form of entry and every ASCII character in a value are tried.
 - `MediaType.parameter(name)`, that `Variant.parse` puts its three parts together, and the text that a Language, a Coding or a NamePreference prints.
-- Speed, including that parsing takes time in proportion to the text, and that a long offer doesn't slow its comparison with each entry, and that a long stand-in isn't copied for each variant. Inputs of up to about 20 MB are tried, each with limits on time and memory (test/large.stet).
+- Speed, including that parsing takes time in proportion to the text, and that a long offer doesn't slow its comparison with each entry, and that a long stand-in or default isn't copied for each variant. Inputs of up to about 20 MB are tried, each with limits on time and memory (test/large.stet).
 
-The whole path from text to ranking is also compared with a plain model, on generated lists, for types, languages, codings and variants.
+The whole path from text to ranking is also compared with a plain model, on generated lists, for types, languages, codings and variants, with and without a default language.
