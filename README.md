@@ -43,7 +43,7 @@ Malformed text fails with a `ParseError`, which has a `problem` and a byte `offs
 - Names, and the value of `charset`, ignore case. Other values don't.
 - Weights are exact thousandths, and equal weights keep the order of your offers.
 
-There's no limit on a list's size. Parsing takes time in proportion to the text, and ranking compares each offer with each entry.
+There's no limit on a list's size. Parsing takes time in proportion to the text, and ranking compares each offer with each entry. A list of very short entries can take about 60 times its size in memory, so limit the size of the headers that you pass in.
 
 ## Choosing by language and compression too
 Pass a request's three headers and your variants, and get one ranking:
@@ -150,17 +150,17 @@ This page isn't available in your language
 - The default steps in only if no variant that has a language would be accepted. Variants with just that tag are then accepted as fallbacks, if they pass Accept and Accept-Encoding. The default `en` doesn't cover `en-US`.
 - A weight of zero still refuses. So `fr, en;q=0` and `fr, *;q=0` get no English page, and you still need to handle a `best()` of none.
 - A fallback names no language entry. It ranks above a variant with no language, unless that one's type is heavier.
-- Vary is the same with or without a default.
+- Vary is the same with or without a default, so it leaves out Accept-Language if all your variants are in one language. Add that yourself if `is_fallback` changes the page, or a cache may show the notice to the wrong readers.
 
 ## What's proved
-Reading, for any text:
-- A list gives one preference for each piece that isn't blank, in order. Pieces are cut at the commas outside quotes, and nowhere else. The list is refused if any piece is malformed, and only then.
-- A quoted value ends just where the splitter takes it to end. So a well-formed entry is never split, and never hides the comma after it.
+Reading a media type or an Accept list, for any text:
+- A list is cut into entries at the commas outside quotes, and nowhere else. Each entry that isn't blank gives one preference, in order. The list is refused just when one of them is malformed.
+- Whatever a well-formed entry has in quotes, it's never split, and never runs on into the next entry.
 - A media type or an entry is accepted just when it's well formed, and then has the names, wildcards and parameters that were written, and no others.
 - An entry's weight is exactly the thousandths that its `q` spells, or 1000 if it has none. A `q` is refused just when it isn't a decimal from 0 to 1 in whole thousandths, or differs from another in the same entry.
 - An error's offset is never past the end of the text.
 
-Ranking, for any entries and offers:
+Ranking media types, for any entries and offers:
 - Each accepted offer names its deciding entry, which is the earliest of its most specific matches, and that entry's weight is above zero. An offer is refused only if that entry's weight is zero, or no entry matches. A suffix is what follows the subtype's last `+`, unless that's nothing.
 - Each offer appears exactly once in a ranking. Accepted offers are heaviest first, with ties in your order, and `best()` is the first.
 - If an entry without wildcards matches an offer, and each such entry has a weight of zero, no wildcard brings the offer back. The parameters have to match too, so `text/html;v=1;q=0, */*` accepts a plain text/html.
@@ -175,20 +175,22 @@ Languages, codings and variants, for any headers, with any default language or n
 - `Language.parse` and `Coding.parse` accept just the text that's a tag or a coding, and keep it in lower case. A printed Language, Coding or NamePreference has no ASCII control character but a tab.
 - The headers are accepted just when each entry of each line is well formed. A header is then missing just when it has no lines, and otherwise has its lines' entries in order, with the names and weights that were written.
 - Each variant appears exactly once in a ranking. It's accepted just when it passes all three headers or is a fallback, and then names each header's deciding entry. Otherwise it gives each header that refused it, with that header's deciding entry, if any.
-- Accepted variants are in the order above, with a stand-in after a match of equal weight and a fallback before no language, and refused ones are in your order. Languages alone and codings alone are ranked by the same rules.
+- Accepted variants are ordered by their type's weight, then their language's, then their coding's, and then your order. In language, a stand-in (`en-GB` serving `en`) comes after a match of equal weight, and a fallback comes before a variant with no language. Refused variants are in your order.
+- Languages alone and codings alone are ranked by the same rules.
 - The variant that's sent has no deciding entry of weight zero. If any variant passes all three headers, one is sent. A request with none of the headers is refused nothing.
 - If an entry names a variant's whole tag or its coding, and each such entry has a weight of zero, no `*`, stand-in or default brings the variant back.
-- The default steps in just when no variant that has a language passes all three headers. Accept-Language then stops refusing just those variants that have the default's tag and no deciding entry.
-- If some variant that has a language is accepted without the default, the ranking is identical with it.
+- The default steps in just when no variant that has a language passes all three headers. All that changes then is that a variant with exactly the default's tag is no longer refused for matching nothing in Accept-Language.
+- If some variant that has a language is accepted without the default, naming a default changes nothing in the ranking.
 - An accepted variant is marked as a fallback just when Accept-Language would have refused it. A fallback is in the default language, passes Accept and Accept-Encoding, and names no language entry.
 - If no language entry has a weight of zero, and a variant in the default language passes the other two headers, some variant that has a language is accepted.
-- `vary` names `Accept` just when two types differ, `Accept-Language` just when two languages do, and `Accept-Encoding` just when a coding isn't `identity`. Two requests that have the same lines for the headers that it names, and that both get a variant, get the same one.
+- `vary` names `Accept` just when two types differ, `Accept-Language` just when two languages do, and `Accept-Encoding` just when a coding isn't `identity`.
+- If two requests have the same lines for the headers that `vary` names, and both get a variant, they get the same one. It may still be a fallback for only one of them.
 - Reading the headers and the three `negotiate_` calls always end.
 
-The proofs stop at their definitions. "Well formed" means the grammar in src/grammar.stet, with the rules for `*` and `q` in `is_preference`, `is_name_preference` and `is_media_type`. Which entry decides for a language or a coding, and what passes, are defined in src/variant_rules.stet, and when the default steps in is `fallback_for`. That those say what RFC 9110 and NOTES.md say is only tested. The proofs also assume the claims of Stet's std and scan, and that the library code which has no proofs works as documented. No rule is left to a check at run time.
+The proofs stop at their definitions. "Well formed" means the grammar in src/grammar.stet, with the rules for `*` and `q` in `is_preference`, `is_name_preference` and `is_media_type`. Which entry decides for a type is defined in src/matching.stet. Which decides for a language or a coding, and what it means to pass a header, are in src/variant_rules.stet. `fallback_for` defines when the default steps in. That those say what RFC 9110 and NOTES.md say is only tested. The proofs also assume the claims of Stet's std and scan, and that the library code which has no proofs works as documented. No rule is left to a check at run time.
 
 ## What's only tested
-- Which `problem` an error reports, and just where its `offset` points. For a HeaderError, also that it's the first malformed entry, and names the right header.
+- Which `problem` an error reports, and just where its `offset` points. For a HeaderError, also that it names the right header and line, that its offset is within that line, and that it's about the first malformed entry.
 - That a printed MediaType or Preference parses back to the same value, with its parameters in order. All 1,001 weights, every form of entry and every ASCII character in a value are tried.
 - `MediaType.parameter(name)`, that `Variant.parse` puts its three parts together, and the text that a Language, a Coding or a NamePreference prints.
 - Speed, including that parsing takes time in proportion to the text, and that a long offer doesn't slow its comparison with each entry, and that a long stand-in or default isn't copied for each variant. Inputs of up to about 20 MB are tried, each with limits on time and memory (test/large.stet).
