@@ -1,7 +1,7 @@
 # Notes
 
 ## Open questions
-- Should the default language override a reader's `q=0`? The ticket for it makes no exception, but rule 7 forbids it, so it doesn't. With the default `en`, neither `fr, en;q=0` nor `fr, *;q=0` gets the English page.
+None.
 
 ## Rules that must always hold
 When formats alone are ranked:
