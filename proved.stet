@@ -6,7 +6,7 @@ import ./mediatypes {
   spells_preference, Headers, ParsedHeaders, Variant, negotiate_variants, passes, rank_variants,
   vary, vary_naming, standing_of, type_entry, times_ranked, NamePreference, deciding_index,
   Language, fallback_for, is_sendable, is_longest_match, longest_match, passes_type, passes_coding,
-  covers_tag, negotiate_languages,
+  covers_tag, negotiate_languages, type_standing,
 }
 import ./src/grammar
 import ./src/weights
@@ -176,6 +176,28 @@ pub proof fn a_passing_variant_gets_an_answer(
     and if standing_of(headers, best.variant, fallback) == standing { best.variant_index <= rival }
 
   variant_is_listed(headers, variants, default_language, rival)
+}
+
+// Accept-Language and Accept-Encoding change the media type that's sent only by refusing every
+// variant of a better one. That's a type that's heavier, or as heavy and listed earlier.
+pub proof fn only_refusals_lose_a_better_type(
+  headers: ParsedHeaders,
+  variants: [Variant],
+  default_language: Language?,
+  rival: Size,
+) {
+  spec accepted = rank_variants(headers, variants, default_language).accepted
+
+  require rival < variants.size and not accepted.is_empty()
+
+  spec sent = accepted[0].variant.media_type
+  spec better = variants[rival].media_type
+
+  require type_standing(headers.accept, better) >= type_standing(headers.accept, sent)
+  require type_standing(headers.accept, better) > type_standing(headers.accept, sent)
+    or every index in 0..=rival { variants[index].media_type != sent }
+
+  claim every choice in accepted { choice.variant.media_type != better }
 }
 
 // A request with none of the three headers is refused nothing.

@@ -90,6 +90,13 @@ fn model_type(lines: Lines, format: Format) -> Answer {
   answer_by(first_of(lines.flat_map(line => written(line, type_names)), format.matches))
 }
 
+// Of two types that are equally heavy, the one that was offered first is better.
+fn model_type_in_place(lines: Lines, format: Format, offers: [Offer]) -> Answer {
+  answer = model_type(lines, format)
+  place = offers.find_where(offer => offer.format == format) else panic("the format is on offer")
+  Answer { ..answer, standing: (answer.standing.0, -place) }
+}
+
 fn model_language(lines: Lines, language: Tag?) -> Answer {
   if lines.is_empty() { return Answer {} }
   tag = language else return Answer { standing: (-1, 0) }
@@ -202,7 +209,7 @@ test "a ranking of variants agrees with the model" (request: Request, offers: Li
   fallback = if gets_a_language { none } else { default_tag }
   answers: List<List<Answer>> = offers.map(
     offer => [
-      model_type(request.types, offer.format),
+      model_type_in_place(request.types, offer.format, offers),
       model_language_or_fallback(request.languages, offer.tag, fallback),
       model_coding(request.codings, offer.compression),
     ].list()
