@@ -23,6 +23,7 @@ When variants are ranked:
 9. Each variant appears exactly once in a ranking.
 10. If the program names no default language, or I'd already get some variant that has a language, my ranking is just what it is without a default.
 11. A fallback is always in the default language, and always passes Accept and Accept-Encoding.
+12. Accept-Language and Accept-Encoding change the media type that I get only by refusing every variant of a better one.
 
 ## Other rules
 Where SPEC.md is silent about media types, the package follows RFC 9110, sections 8.3.1 and 12.5.1.
@@ -54,10 +55,11 @@ Where SPEC.md is silent about media types, the package follows RFC 9110, section
 - A malformed entry fails the call, even if there are no variants. The error gives the header, line and offset of the first, looking in Accept, then Accept-Language, then Accept-Encoding.
 - A language entry matches a tag that equals it, or begins with it and a hyphen. The longest match decides, then the earliest. `*` matches any tag, and is least specific.
 - If nothing matches a tag, or only a deciding `*` above zero does, an entry above zero that begins with the tag and a hyphen stands in and decides: the heaviest, then the earliest. That's so even if the `*` is heavier.
-- A variant with no language is never refused for that, names no language entry, and ranks below every accepted language.
+- A variant with no language is never refused for that, names no language entry, and ranks below every accepted language of its type.
 - The earliest entry that names a coding decides, or else the earliest `*`. If there's neither, the coding is refused, except `identity`, which is accepted below every weight.
-- A missing header refuses nothing and names no entry. Without Accept all types are equal, and without Accept-Language all variants are equal in language. Without Accept-Encoding `identity` ranks above the other codings, which are equal.
-- Accepted variants are ordered by the type's weight, then the language's (a stand-in after a match of equal weight), then the coding's, then the program's order. Weights are never multiplied.
+- A missing header refuses nothing and names no entry. Without Accept all types are equally heavy, and without Accept-Language all variants are equal in language. Without Accept-Encoding `identity` ranks above the other codings, which are equal.
+- Accepted variants are ordered by the type's weight, then the type's place, then the language's weight (a stand-in after a match of equal weight), then the coding's, then the program's order. Weights are never multiplied.
+- A type's place is the position of the program's first variant with that media type, whether or not that variant is accepted. Earlier is better. Two types are the same just when Vary counts them as the same.
 - Refused variants stay in the program's order. Each gives every header that refused it, with the zero entry or the fact that nothing matched.
 - Languages alone, or codings alone, are ranked by the same rules.
 - Vary names `Accept` if the variants' media types differ (the order of parameters is no difference), `Accept-Language` if their languages differ (having none counts as one), and `Accept-Encoding` if any isn't `identity`, in that order.
@@ -67,5 +69,5 @@ Where SPEC.md is silent about media types, the package follows RFC 9110, section
 - A variant is in the default language if its tag equals the default, ignoring case, so `en` doesn't cover `en-US`. A default that no variant has changes nothing.
 - When the default steps in, Accept-Language no longer refuses a variant in it for matching nothing. That variant is accepted as a fallback if it passes the other two headers, and is otherwise refused by those alone.
 - A variant in the default language whose deciding entry is zero, even `*;q=0`, stays refused, with that entry as a reason. `en-GB;q=0` doesn't decide for `en`, so `en` can still be a fallback.
-- In language, a fallback ranks above a variant with no language. The type's weight still comes first.
+- In language, a fallback ranks above a variant with no language. The type's weight and place still come first.
 - Each accepted variant or language says whether it's a fallback. A fallback names no language entry, and names the other headers' entries as usual.

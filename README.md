@@ -113,7 +113,9 @@ An entry for a language or a coding is a NamePreference, with a `weight` and a n
 
 A malformed header fails with a `HeaderError`, which has the `header`, the `line_index` from 0, the `problem` and the byte `offset` in that line. Its message counts lines from 1.
 
-Variants are ordered by their type's weight, then their language's, then their coding's, and then your order. `en` serves `en-GB`, and `en-GB` stands in for `en` but never for `en-US`. A variant with no language, or with the `identity` coding, needn't be asked for. NOTES.md has the exact rules. As with Accept, there's no limit on size, and ranking compares each variant with each entry.
+Variants are ordered by their type's weight, then their type's place, then their language, then their coding, and then your order. A type's place is the position of your first variant with that media type, even if that variant is refused. So among types that the client weights alike, it gets the first that it can take, even if a later one is in a language that it prefers. Types that differ in a parameter, such as `charset`, are different types.
+
+`en` serves `en-GB`, and `en-GB` stands in for `en` but never for `en-US`. A variant with no language, or with the `identity` coding, needn't be asked for. NOTES.md has the exact rules. As with Accept, there's no limit on size, and ranking compares each variant with each entry.
 
 ## A default language
 Name a default, and a reader who asks for none of your languages still gets a page:
@@ -149,7 +151,7 @@ This page isn't available in your language
 
 - The default steps in only if no variant that has a language would be accepted. Variants with just that tag are then accepted as fallbacks, if they pass Accept and Accept-Encoding. The default `en` doesn't cover `en-US`.
 - A weight of zero still refuses. So `fr, en;q=0` and `fr, *;q=0` get no English page, and you still need to handle a `best()` of none.
-- A fallback names no language entry. It ranks above a variant with no language, unless that one's type is heavier.
+- A fallback names no language entry. It ranks above a variant of the same type with no language.
 - Vary is the same with or without a default, so it leaves out Accept-Language if all your variants are in one language. Add that yourself if `is_fallback` changes the page, or a cache may show the notice to the wrong readers.
 
 ## What's proved

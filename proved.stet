@@ -6,7 +6,7 @@ import ./mediatypes {
   spells_preference, Headers, ParsedHeaders, Variant, negotiate_variants, passes, rank_variants,
   vary, vary_naming, standing_of, type_entry, times_ranked, NamePreference, deciding_index,
   Language, fallback_for, is_sendable, is_longest_match, longest_match, passes_type, passes_coding,
-  covers_tag, negotiate_languages, type_standing,
+  covers_tag, negotiate_languages, type_standing, place_of,
 }
 import ./src/grammar
 import ./src/weights
@@ -169,11 +169,13 @@ pub proof fn a_passing_variant_gets_an_answer(
 
   require rival < variants.size and is_sendable(headers, variants[rival], fallback)
 
-  spec standing = standing_of(headers, variants[rival], fallback)
+  spec standing = standing_of(headers, variants, variants[rival], fallback)
 
   claim rank_variants(headers, variants, default_language).best() is some(best)
-    and standing_of(headers, best.variant, fallback) >= standing
-    and if standing_of(headers, best.variant, fallback) == standing { best.variant_index <= rival }
+    and standing_of(headers, variants, best.variant, fallback) >= standing
+    and if standing_of(headers, variants, best.variant, fallback) == standing {
+      best.variant_index <= rival
+    }
 
   variant_is_listed(headers, variants, default_language, rival)
 }
@@ -198,6 +200,24 @@ pub proof fn only_refusals_lose_a_better_type(
     or every index in 0..=rival { variants[index].media_type != sent }
 
   claim every choice in accepted { choice.variant.media_type != better }
+
+  prove place_of(variants, better) <= rival
+  prove every choice in accepted {
+    (
+      type_standing(headers.accept, choice.variant.media_type),
+      -place_of(variants, choice.variant.media_type),
+    ) <= (type_standing(headers.accept, sent), -place_of(variants, sent))
+  }
+
+  prove every choice in accepted {
+    if choice.variant.media_type == better {
+      type_standing(headers.accept, choice.variant.media_type)
+          == type_standing(headers.accept, better)
+        and place_of(variants, choice.variant.media_type) <= rival
+    }
+  } by {
+    equal_types_are_alike(headers.accept, choice.variant.media_type, better)
+  }
 }
 
 // A request with none of the three headers is refused nothing.

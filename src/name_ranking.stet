@@ -104,7 +104,7 @@ fn rank_names<Offer: Copy + Owned>(
     }
   }
 
-  positions = order.by_score(verdicts.map(verdict => Size(verdict.score)))
+  positions = order.by_score(verdicts.map(verdict => Size(verdict.score)), refused_score)
   accepted = positions.accepted.map(index => outcome_at(index, offers, verdicts))
   refused = positions.refused.map(index => outcome_at(index, offers, verdicts))
   prove accepted.map(outcome => outcome.offer_index) == positions.accepted

@@ -3,12 +3,12 @@
 // Each offer's position is in just one of these lists.
 pub data Order {
   accepted: List<Size>,  // These have the highest score first, with ties in the offers' order.
-  refused: List<Size>,   // These have a score of zero, and are in the offers' order.
+  refused: List<Size>,   // These have the score of a refusal, and are in the offers' order.
 }
 
-pub fn by_score(scores: [Size]) -> Order {
-  claim every index in result.accepted { index < scores.size and scores[index] > 0 }
-  claim every index in result.refused { index < scores.size and scores[index] == 0 }
+pub fn by_score<Score: Ordered>(scores: [Score], refusal: Score) -> Order {
+  claim every index in result.accepted { index < scores.size and scores[index] != refusal }
+  claim every index in result.refused { index < scores.size and scores[index] == refusal }
   claim every index in 0..scores.size { times_listed(result.accepted, result.refused, index) == 1 }
   claim every later in 0..result.accepted.size {
     every earlier in 0..later {
@@ -20,18 +20,18 @@ pub fn by_score(scores: [Size]) -> Order {
 
   var accepted = List<Size>(), refused = List<Size>()
   for index, score in scores {
-    invariant every earlier in accepted { earlier < index and scores[earlier] > 0 }
-    invariant every earlier in refused { earlier < index and scores[earlier] == 0 }
+    invariant every earlier in accepted { earlier < index and scores[earlier] != refusal }
+    invariant every earlier in refused { earlier < index and scores[earlier] == refusal }
     invariant is_ascending(accepted) and is_ascending(refused)
     invariant every other in 0..scores.size {
       times_listed(accepted, refused, other) == if other < index { 1 } else { 0 }
     }
 
-    if score == 0 { refused.push(index) } else { accepted.push(index) }
+    if score == refusal { refused.push(index) } else { accepted.push(index) }
   }
 
   // The sort is stable, which leaves ties in the offers' order.
-  accepted.sort_by_int(index => -scores[index])
+  accepted.sort_with((a, b) => scores[a] > scores[b])
   Order { accepted, refused }
 }
 
@@ -39,7 +39,7 @@ pub spec fn times_listed(accepted: [Size], refused: [Size], index: Int) -> Int {
   accepted.count(listed => listed == index) + refused.count(listed => listed == index)
 }
 
-pub spec fn comes_before(scores: [Size], a: Int, b: Int) -> Bool {
+pub spec fn comes_before<Score: Ordered>(scores: [Score], a: Int, b: Int) -> Bool {
   0 <= a < scores.size
     and 0 <= b < scores.size
     and (scores[a] > scores[b] or (scores[a] == scores[b] and a < b))

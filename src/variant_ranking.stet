@@ -33,9 +33,10 @@ pub fn VariantRanking.best(self) -> VariantChoice? {
   try @accepted.first()
 }
 
-// Ranks variants by their type's weight, then their language's, and then their coding's. Put your
-// own favorite first, since it wins a tie. If no variant that has a language would be accepted,
-// those in the default language needn't be asked for, though a weight of zero still refuses them.
+// Ranks variants by their type's weight, then by which type you listed first, and then by language
+// and by coding. Put your own favorite first, since it wins a tie. If no variant that has a
+// language would be accepted, those in the default language needn't be asked for, though a weight
+// of zero still refuses them.
 pub fn negotiate_variants(
   headers: Headers,
   variants: [Variant],
@@ -59,6 +60,7 @@ pub fn rank_variants(
 ) -> VariantRanking {
   spec fallback = fallback_for(headers, variants, default_language)
 
+  claim never panics
   claim every choice in result.accepted {
     is_right_variant_choice(choice, headers, variants, fallback)
   }
@@ -71,7 +73,7 @@ pub fn rank_variants(
 
   claim every later in 0..result.accepted.size {
     every earlier in 0..later {
-      comes_before(headers, result.accepted[earlier], result.accepted[later], fallback)
+      comes_before(headers, variants, result.accepted[earlier], result.accepted[later], fallback)
     }
   }
 
@@ -91,7 +93,7 @@ pub fn rank_variants(
 
   var verdicts = variants.map(variant => judge_variant(headers, variant))
   prove every index, variant in variants {
-    (verdicts[index].score() != refused_score) == passes(headers, variant)
+    verdicts[index].is_refusal() != passes(headers, variant)
   }
 
   prove accepts_a_language(variants, verdicts)
@@ -109,7 +111,9 @@ pub fn rank_variants(
 fn rank_judged(variants: [Variant], verdicts: [Verdicts]) -> VariantRanking {
   proved require variants.size == verdicts.size
 
-  positions = order.by_score(verdicts.map(verdict => verdict.score()))
+  places = type_places(variants)
+  scores = List.filled_by(verdicts.size, index => verdicts[index].score(places[index]))
+  positions = order.by_score(scores, refused_variant_score)
   VariantRanking {
     accepted: positions.accepted.map(index => verdicts[index].choice(variants[index], index)),
     refused: positions.refused.map(index => verdicts[index].refusal(variants[index], index)),
@@ -135,19 +139,25 @@ fn accepts_a_language(variants: [Variant], verdicts: [Verdicts]) -> Bool {
   proved require variants.size == verdicts.size
 
   for index, variant in variants {
-    if variant.language is not none and verdicts[index].score() != refused_score { return true }
+    if variant.language is not none and not verdicts[index].is_refusal() { return true }
   }
 
   false
 }
 
-// The three scores are the digits of one number, so a later header can only break a tie.
-fn Verdicts.score(self) -> Size {
-  if @media_type.is_refusal() or @language.is_refusal() or @coding.is_refusal() {
-    return refused_score
-  }
+fn Verdicts.is_refusal(self) -> Bool {
+  @media_type.is_refusal() or @language.is_refusal() or @coding.is_refusal()
+}
 
-  (@media_type.score * score_count + @language.score) * score_count + @coding.score
+// A greater tuple is better, so a later part can only break a tie.
+type VariantScore = (Int, Int, Int, Int)
+
+const refused_variant_score: VariantScore = (refused_score, 0, 0, 0)
+
+// No two types share a place, so language and coding only order the variants of one type.
+fn Verdicts.score(self, type_place: Size) -> VariantScore {
+  if @is_refusal() { return refused_variant_score }
+  (@media_type.score, -type_place, @language.score, @coding.score)
 }
 
 fn Verdicts.choice(self, variant: Variant, variant_index: Size) -> VariantChoice {
@@ -201,14 +211,16 @@ pub spec fn is_sendable(headers: ParsedHeaders, variant: Variant, fallback: Lang
 }
 
 // A greater tuple is better. A fallback and a variant with no language both lack a language entry,
-// so the third part puts the fallback first.
+// so the fourth part puts the fallback first.
 pub spec fn standing_of(
   headers: ParsedHeaders,
+  variants: [Variant],
   variant: Variant,
   fallback: Language?,
-) -> (Int, (Int, Bool), Bool, (Int, Bool)) {
+) -> (Int, Int, (Int, Bool), Bool, (Int, Bool)) {
   (
     type_standing(headers.accept, variant.media_type),
+    -place_of(variants, variant.media_type),
     language_standing(headers.accept_language, variant.language),
     falls_back(headers.accept_language, variant.language, fallback),
     coding_standing(headers.accept_encoding, variant.coding),
@@ -217,13 +229,14 @@ pub spec fn standing_of(
 
 pub spec fn comes_before(
   headers: ParsedHeaders,
+  variants: [Variant],
   a: VariantChoice,
   b: VariantChoice,
   fallback: Language?,
 ) -> Bool {
-  standing_of(headers, a.variant, fallback) > standing_of(headers, b.variant, fallback)
-    or (standing_of(headers, a.variant, fallback) == standing_of(headers, b.variant, fallback)
-      and a.variant_index < b.variant_index)
+  first = standing_of(headers, variants, a.variant, fallback)
+  second = standing_of(headers, variants, b.variant, fallback)
+  first > second or (first == second and a.variant_index < b.variant_index)
 }
 
 pub spec fn is_right_variant_choice(

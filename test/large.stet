@@ -56,6 +56,10 @@ fn best_index(headers: Headers, variants: [Variant]) -> Size? {
   negotiate_variants(headers, variants).best()?.variant_index
 }
 
+fn accepted_indexes(headers: Headers, variants: [Variant]) -> List<Int> {
+  negotiate_variants(headers, variants).accepted.map(choice => Int(choice.variant_index))
+}
+
 fn run_huge_headers() {
   variants = [Variant.parse("text/html", "en"), Variant.parse("application/json", "de", "gzip")]
 
@@ -66,7 +70,8 @@ fn run_huge_headers() {
       accept_encoding: ["br;q=0.5, ".repeat(repeats) + "gzip"],
     }
 
-    best_index(headers, variants) == 1
+    // The second variant needs the last entry of each header.
+    accepted_indexes(headers, variants) == [0, 1]
   })
 
   run_case("many lines in each header, some of them empty", () => {
@@ -107,9 +112,9 @@ fn run_huge_headers() {
   run_case("many tied variants", () => {
     many = List.filled_by(repeats, index => variants[index % 2])
     headers = Headers { accept: ["*/*"], accept_language: ["*"], accept_encoding: ["gzip"] }
-    order = negotiate_variants(headers, many).accepted.map(choice => Int(choice.variant_index))
+    order = accepted_indexes(headers, many)
     half = repeats / 2
-    order == List.filled_by(half, n => 2 * n + 1) + List.filled_by(half, n => 2 * n)
+    order == List.filled_by(half, n => 2 * n) + List.filled_by(half, n => 2 * n + 1)
   })
 
   run_case("Vary, for many variants after one with many parameters", () => {
@@ -174,6 +179,33 @@ fn run_defaults() {
     long = Language.parse("en" + "-x".repeat(repeats * 5))
     negotiate_variants(french, many, long).best() is none
       and negotiate_languages(french.accept_language, languages, long).best() is none
+  })
+}
+
+// Each type is offered in English, and much later in German, so its place has to be looked up.
+fn run_type_places() {
+  headers = Headers { accept_language: ["de, en;q=0.5"] }
+  half = repeats / 2
+  for pattern in "a#/b a/b# a/b;c#=d a/b;c=d;e=#".words() {
+    run_case("many types like {pattern}, each in two languages", () => {
+      many = List.filled_by(repeats, index => {
+        Variant.parse(
+          pattern.replace("#", "{index % half}"),
+          if index < half { "en" } else { "de" },
+        )
+      })
+
+      accepted_indexes(headers, many)
+        == List.filled_by(repeats, n => if n % 2 == 0 { half + n / 2 } else { n / 2 })
+    })
+  }
+
+  run_case("a type with many parameters, in two orders, around many variants", () => {
+    parameters = List.filled_by(repeats, number => ";p{number}=v")
+    many = [Variant.parse("a/b" + parameters.join(""), "en")].list()
+      + List.filled(repeats, Variant.parse("a/b", "de"))
+      + [Variant.parse("a/b" + parameters.reversed().join(""), "de")]
+    best_index(headers, many) == repeats + 1
   })
 }
 
@@ -251,4 +283,5 @@ fn main() {
   run_huge_headers()
   run_entries_against_long_names()
   run_defaults()
+  run_type_places()
 }

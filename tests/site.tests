@@ -63,7 +63,7 @@ test "a whole request gets one ranking, with each header's deciding entry" {
 
 test "missing headers refuse nothing and name no entry" {
   expect choices(negotiate_variants(Headers {}, site()))
-    == ["0 - - -", "2 - - -", "4 - - -", "1 - - -", "3 - - -"]
+    == ["0 - - -", "2 - - -", "1 - - -", "3 - - -", "4 - - -"]
 }
 
 test "empty headers match nothing" {
@@ -184,7 +184,7 @@ test "a fallback has to pass the other headers, and its type's weight still come
 test "the default steps in for an empty Accept-Language, and not for a missing one" {
   german = Language.parse("DE")
   expect choices(negotiate_variants(Headers {}, site(), german))
-    == ["0 - - -", "2 - - -", "4 - - -", "1 - - -", "3 - - -"]
+    == ["0 - - -", "2 - - -", "1 - - -", "3 - - -", "4 - - -"]
   expect choices(negotiate_variants(Headers { accept_language: [""] }, site(), german))
     == ["2 - - - fallback", "3 - - - fallback", "4 - - -"]
 }
