@@ -1,4 +1,4 @@
-import mediatypes { Variant, vary }
+import mediatypes { Headers, Language, Variant, negotiate_variants, vary }
 
 test "Vary is empty if nothing differs" {
   expect vary([]) == ""
@@ -35,4 +35,13 @@ test "the names keep their order, wherever the odd variant is" {
   var variants = List.filled(3, Variant.parse("a/b", "en"))
   variants[each(0..3)] = odd
   expect vary(variants) == value
+}
+
+test "a lone page in the default language varies by Accept-Language, as its fallback mark does" {
+  page = [Variant.parse("text/html", "en")]
+  english = Language.parse("EN")
+  for_french = negotiate_variants(Headers { accept_language: ["fr"] }, page, english)
+  for_english = negotiate_variants(Headers { accept_language: ["en"] }, page, english)
+  expect for_french.best()?.is_fallback == true and for_english.best()?.is_fallback == false
+  expect vary(page) == "Accept-Language"
 }
