@@ -225,7 +225,7 @@ pub proof fn missing_headers_refuse_nothing(variants: [Variant], default_languag
   claim negotiate_variants(Headers {}, variants, default_language).refused.is_empty()
 }
 
-// A cache that obeys Vary never gives a client another variant than the program would have.
+// A cache that obeys Vary gives a client the variant and fallback mark that the program would have.
 pub proof fn vary_names_enough(
   variants: [Variant],
   default_language: Language?,
@@ -248,6 +248,8 @@ pub proof fn vary_names_enough(
   spec other = negotiate_variants(second, variants, default_language).accepted[0].variant_index
 
   claim one == other
+  claim negotiate_variants(first, variants, default_language).accepted[0].is_fallback
+    == negotiate_variants(second, variants, default_language).accepted[0].is_fallback
 
   // Each request accepts the other's choice, and the two requests put that pair in the same order.
   spec a = first.parse()

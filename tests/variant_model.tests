@@ -242,7 +242,7 @@ test "codings alone agree with the model" (lines: Lines, compressions: List<Comp
     == model_ranking(compressions.map(compression => [model_coding(lines, compression)].list()))
 }
 
-test "requests that agree on what Vary names get the same variant" (
+test "requests that agree on what Vary names get the same variant and fallback mark" (
   first: Request,
   second: Request,
   offers: List<Offer>,
@@ -269,5 +269,6 @@ test "requests that agree on what Vary names get the same variant" (
   if negotiate_variants(cached, variants, default_language).best() is some(one)
       and negotiate_variants(later, variants, default_language).best() is some(other) {
     expect one.variant_index == other.variant_index
+    expect one.is_fallback == other.is_fallback
   }
 }
