@@ -19,7 +19,7 @@ In every header:
 When variants are ranked:
 
 7. I'm never sent a variant whose type, language or coding has a deciding entry of weight zero. If any variant passes all three headers, I get one. A default language doesn't override a zero.
-8. Two requests that agree on the headers that Vary names, and that both get a variant, get the same one.
+8. Two requests that agree on the headers that Vary names, given the program's default, and that both get a variant, get the same one with the same fallback mark.
 9. Each variant appears exactly once in a ranking.
 10. If the program names no default language, or I'd already get some variant that has a language, my ranking is just what it is without a default.
 11. A fallback is always in the default language, and always passes Accept and Accept-Encoding.
@@ -62,7 +62,7 @@ Where SPEC.md is silent about media types, the package follows RFC 9110, section
 - A type's place is the position of the program's first variant with that media type, whether or not that variant is accepted. Earlier is better. Two types are the same just when Vary counts them as the same.
 - Refused variants stay in the program's order. Each gives every header that refused it, with the zero entry or the fact that nothing matched.
 - Languages alone, or codings alone, are ranked by the same rules.
-- Vary names `Accept` if the variants' media types differ (the order of parameters is no difference), `Accept-Language` if their languages differ (having none counts as one), and `Accept-Encoding` if any isn't `identity`, in that order.
+- Vary names `Accept` if the variants' media types differ (the order of parameters is no difference), `Accept-Language` if their languages differ (having none counts as one) or any is in the default language that it's given, and `Accept-Encoding` if any isn't `identity`, in that order.
 
 ### The default language
 - A program may name one default tag when it ranks variants, or languages alone. It steps in when no variant that has a language would otherwise be accepted.

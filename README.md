@@ -107,7 +107,7 @@ Vary: Accept, Accept-Language, Accept-Encoding
 | `ranking.best()` | The first of those, or none. |
 | `ranking.refused` | The other variants, in your order. Each has `reasons`, one for each header that refused it, such as `:accept_language(entry)`. The entry is the one with a weight of zero, or none if nothing matched. |
 | `negotiate_languages(lines, languages, default_language)`, `negotiate_codings(lines, codings)` | A ranking by one header, with `accepted`, `best()` and `refused`. Each item has its `offer`, `offer_index`, `is_fallback` and deciding `preference`, if any. The default may be left out. |
-| `vary(variants)` | The value of the Vary header, which may be empty. |
+| `vary(variants, default_language)` | The value of the Vary header, which may be empty. Leave out the default if you rank without one. |
 
 An entry for a language or a coding is a NamePreference, with a `weight` and a name, which `entry.name?.value` gives (none for `*`). It prints as `de-ch;q=0.5` does, since tags and codings are kept in lower case.
 
@@ -124,10 +124,11 @@ Name a default, and a reader who asks for none of your languages still gets a pa
 import web/mediatypes { Headers, Language, Variant }
 
 fn main() {
-  variants = [Variant.parse("text/html", "en"), Variant.parse("text/html", "de")]
+  variants = [Variant.parse("text/html", "en")]
+  english = Language.parse("en")
   headers = Headers { accept_language: ["fr-FR, fr;q=0.9"] }
 
-  ranking = mediatypes.negotiate_variants(headers, variants, Language.parse("en")) catch error {
+  ranking = mediatypes.negotiate_variants(headers, variants, english) catch error {
     Console.print("400 Bad Request: {error}")
     return
   }
@@ -139,6 +140,10 @@ fn main() {
     }
     none => Console.print("406 Not Acceptable")
   }
+
+  // Give Vary the same default, or a cache may show the notice to the wrong readers.
+  vary = mediatypes.vary(variants, english)
+  if not vary.is_empty() { Console.print("Vary: {vary}") }
 }
 ```
 
@@ -147,12 +152,13 @@ That prints:
 ```
 Content-Language: en
 This page isn't available in your language
+Vary: Accept-Language
 ```
 
 - The default steps in only if no variant that has a language would be accepted. Variants with just that tag are then accepted as fallbacks, if they pass Accept and Accept-Encoding. The default `en` doesn't cover `en-US`.
 - A weight of zero still refuses. So `fr, en;q=0` and `fr, *;q=0` get no English page, and you still need to handle a `best()` of none.
 - A fallback names no language entry. It ranks above a variant of the same type with no language.
-- Vary is the same with or without a default, so it leaves out Accept-Language if all your variants are in one language. Add that yourself if `is_fallback` changes the page, or a cache may show the notice to the wrong readers.
+- Given the default, Vary names Accept-Language if any variant is in that language. Even a lone page is a fallback for some readers and not for others.
 
 ## What's proved
 Reading a media type or an Accept list, for any text:
@@ -185,8 +191,8 @@ Languages, codings and variants, for any headers, with any default language or n
 - If some variant that has a language is accepted without the default, naming a default changes nothing in the ranking.
 - An accepted variant is marked as a fallback just when Accept-Language would have refused it. A fallback is in the default language, passes Accept and Accept-Encoding, and names no language entry.
 - If no language entry has a weight of zero, and a variant in the default language passes the other two headers, some variant that has a language is accepted.
-- `vary` names `Accept` just when two types differ, `Accept-Language` just when two languages do, and `Accept-Encoding` just when a coding isn't `identity`.
-- If two requests have the same lines for the headers that `vary` names, and both get a variant, they get the same one. It may still be a fallback for only one of them.
+- `vary` names `Accept` just when two types differ, `Accept-Language` just when two languages do or a variant is in the default that it's given, and `Accept-Encoding` just when a coding isn't `identity`.
+- If two requests have the same lines for the headers that `vary` names, and both get a variant, they get the same one. If `vary` was given the same default, it has the same fallback mark too.
 - Reading the headers and the three `negotiate_` calls always end.
 
 The proofs stop at their definitions. "Well formed" means the grammar in src/grammar.stet, with the rules for `*` and `q` in `is_preference`, `is_name_preference` and `is_media_type`. Which entry decides for a type is defined in src/matching.stet. Which decides for a language or a coding, and what it means to pass a header, are in src/variant_rules.stet. `fallback_for` defines when the default steps in. That those say what RFC 9110 and NOTES.md say is only tested. The proofs also assume the claims of Stet's std and scan, and that the library code which has no proofs works as documented. No rule is left to a check at run time.

@@ -225,17 +225,19 @@ pub proof fn missing_headers_refuse_nothing(variants: [Variant], default_languag
   claim negotiate_variants(Headers {}, variants, default_language).refused.is_empty()
 }
 
-// A cache that obeys Vary gives a client the variant and fallback mark that the program would have.
+// A cache that obeys Vary never gives a client another variant than the program would have. If Vary
+// was given the ranking's default, it never gives another fallback mark either.
 pub proof fn vary_names_enough(
   variants: [Variant],
   default_language: Language?,
+  vary_default: Language?,
   first: Headers,
   second: Headers,
   names_accept: Bool,
   names_language: Bool,
   names_encoding: Bool,
 ) {
-  require vary(variants) == vary_naming(names_accept, names_language, names_encoding)
+  require vary(variants, vary_default) == vary_naming(names_accept, names_language, names_encoding)
   require if names_accept { first.accept == second.accept }
   require if names_language { first.accept_language == second.accept_language }
   require if names_encoding { first.accept_encoding == second.accept_encoding }
@@ -248,8 +250,10 @@ pub proof fn vary_names_enough(
   spec other = negotiate_variants(second, variants, default_language).accepted[0].variant_index
 
   claim one == other
-  claim negotiate_variants(first, variants, default_language).accepted[0].is_fallback
-    == negotiate_variants(second, variants, default_language).accepted[0].is_fallback
+  claim if vary_default == default_language {
+    negotiate_variants(first, variants, default_language).accepted[0].is_fallback
+      == negotiate_variants(second, variants, default_language).accepted[0].is_fallback
+  }
 
   // Each request accepts the other's choice, and the two requests put that pair in the same order.
   spec a = first.parse()

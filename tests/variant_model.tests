@@ -257,7 +257,9 @@ test "requests that agree on what Vary names get the same variant and fallback m
     compression: if is_plain { :identity } else { offer.compression },
   }))
 
-  value = vary(variants)
+  default_language = language_of(each_default())
+  vary_default = if each(false, true) { default_language } else { none }
+  value = vary(variants, vary_default)
   named = value.split_text(", ").list()
   cached = headers_of(first)
   var later = headers_of(second)
@@ -265,10 +267,9 @@ test "requests that agree on what Vary names get the same variant and fallback m
   if named.has("Accept-Language") { later.accept_language = cached.accept_language }
   if named.has("Accept-Encoding") { later.accept_encoding = cached.accept_encoding }
 
-  default_language = language_of(each_default())
   if negotiate_variants(cached, variants, default_language).best() is some(one)
       and negotiate_variants(later, variants, default_language).best() is some(other) {
     expect one.variant_index == other.variant_index
-    expect one.is_fallback == other.is_fallback
+    if vary_default == default_language { expect one.is_fallback == other.is_fallback }
   }
 }

@@ -43,5 +43,18 @@ test "a lone page in the default language varies by Accept-Language, as its fall
   for_french = negotiate_variants(Headers { accept_language: ["fr"] }, page, english)
   for_english = negotiate_variants(Headers { accept_language: ["en"] }, page, english)
   expect for_french.best()?.is_fallback == true and for_english.best()?.is_fallback == false
-  expect vary(page) == "Accept-Language"
+  expect vary(page, english) == "Accept-Language"
+}
+
+test "a default that no variant is in adds nothing to Vary" {
+  expect vary([Variant.parse("text/html", "en")], Language.parse(each("de", "en-US"))) == ""
+  expect vary([Variant.parse("text/html", "en-US")], Language.parse("en")) == ""
+  expect vary([Variant.parse("text/html")], Language.parse("en")) == ""
+  expect vary([Variant.parse("text/html")], none) == ""
+  expect vary([], Language.parse("en")) == ""
+}
+
+test "a default adds Accept-Language in its usual place" {
+  pages = [Variant.parse("text/html", "en"), Variant.parse("text/html", "en", "gzip")]
+  expect vary(pages, Language.parse("en")) == "Accept-Language, Accept-Encoding"
 }
