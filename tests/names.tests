@@ -155,3 +155,29 @@ test "a malformed Accept-Encoding fails" {
     offset: 0,
   }
 }
+
+test "among stand-ins of equal weight, the tag with more parts comes first" {
+  cases: List<(Str, Str)> = [
+    ("zh-Hant-TW", "zh-hant zh"),
+    ("zh-Hant-TW, en", "en zh-hant zh"),
+    ("en-GB, zh-Hant-TW", "zh-hant zh en"),
+    ("zh-CN, zh-Hant-TW;q=0.999", "zh zh-hant"),
+    ("zh-CN, zh;q=0.9", "zh zh-hant"),
+    ("zh-Hant-TW, zh;q=0.9", "zh zh-hant"),
+  ]
+
+  (line, tags) = cases[each(0..cases.size)]
+  ranking = languages([line], "zh zh-Hant en")
+  expect ranking.accepted.map(outcome => outcome.offer.tag).join(" ") == tags
+}
+
+test "only the parts of the offered tag count, and not its length or the entry's parts" {
+  expect describe(languages(["abcdefgh-x-y-z, a-b-c"], "abcdefgh a-b").accepted)
+    == ["a-b by a-b-c", "abcdefgh by abcdefgh-x-y-z"]
+}
+
+test "no number of parts lifts a stand-in above a match, or above a heavier stand-in" {
+  long = "a" + "-b".repeat(5000)
+  ranking = languages(["{long}-c-d;q=0.5, de;q=0.5, en-GB;q=0.501"], "{long} {long}-c de en")
+  expect ranking.accepted.map(outcome => outcome.offer_index) == [3, 2, 1, 0]
+}

@@ -294,3 +294,9 @@ test "types that differ in any part have places of their own" {
   variants = [Variant.parse("a/b;c=d;e=f", "en"), Variant.parse(other, "de")]
   expect order_for_reader("de, en;q=0.5", variants) == [0, 1]
 }
+
+test "a reader gets the nearer tag, even if only the farther one is compressed" {
+  variants = [Variant.parse("text/html", "zh", "gzip"), Variant.parse("text/html", "zh-Hant")]
+  headers = Headers { accept_language: ["zh-Hant-TW"], accept_encoding: ["gzip"] }
+  expect order(negotiate_variants(headers, variants)) == [1, 0]
+}
