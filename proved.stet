@@ -6,7 +6,7 @@ import ./mediatypes {
   spells_preference, Headers, ParsedHeaders, Variant, negotiate_variants, passes, rank_variants,
   vary, vary_naming, standing_of, type_entry, times_ranked, NamePreference, deciding_index,
   Language, fallback_for, is_sendable, is_longest_match, longest_match, passes_type, passes_coding,
-  covers_tag, negotiate_languages, type_standing, place_of,
+  covers_tag, negotiate_languages, type_standing, place_of, can_stand_in, continues,
 }
 import ./src/grammar
 import ./src/weights
@@ -218,6 +218,31 @@ pub proof fn only_refusals_lose_a_better_type(
   } by {
     equal_types_are_alike(headers.accept, choice.variant.media_type, better)
   }
+}
+
+// If one entry stands in for two tags, as `zh-Hant-TW` does for `zh` and `zh-Hant`, the reader is
+// offered the one that's nearer to it first.
+pub proof fn the_nearer_tag_comes_first(
+  lines: [Text],
+  offers: [Language],
+  default_language: Language?,
+  entry: NamePreference,
+  near: Size,
+  far: Size,
+) {
+  require negotiate_languages(lines, offers, default_language) returns ranking
+    and near < ranking.accepted.size
+    and far < ranking.accepted.size
+
+  spec accepted = negotiate_languages(lines, offers, default_language).accepted
+  spec near_tag = accepted[near].offer.tag.bytes
+  spec far_tag = accepted[far].offer.tag.bytes
+
+  require accepted[near].preference == entry and can_stand_in(entry, near_tag)
+  require accepted[far].preference == entry and can_stand_in(entry, far_tag)
+  require continues(near_tag, far_tag)
+
+  claim near < far
 }
 
 // A request with none of the three headers is refused nothing.

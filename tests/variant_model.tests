@@ -25,12 +25,12 @@ table Format | written: Str | matches: Str {
   third      | "d/e"        | "d/e d/* */*"
 }
 
-table Tag  | written: Str | matches: Str         | stand_ins: Str {
-  english  | "en"         | "en *"               | "en-gb en-us en-gb-x"
-  british  | "en-gb"      | "en-gb en *"         | "en-gb-x"
-  american | "en-us"      | "en-us en *"         | ""
-  private  | "en-gb-x"    | "en-gb-x en-gb en *" | ""
-  longer   | "eng"        | "eng *"              | ""
+table Tag  | written: Str | matches: Str         | stand_ins: Str        | parts: Int {
+  english  | "en"         | "en *"               | "en-gb en-us en-gb-x" | 1
+  british  | "en-gb"      | "en-gb en *"         | "en-gb-x"             | 2
+  american | "en-us"      | "en-us en *"         | ""                    | 2
+  private  | "en-gb-x"    | "en-gb-x en-gb en *" | ""                    | 3
+  longer   | "eng"        | "eng *"              | ""                    | 1
 }
 
 type Compression = identity | gzip | br
@@ -107,7 +107,8 @@ fn model_language(lines: Lines, language: Tag?) -> Answer {
   for weight in [1000, 2, 1] {
     for entry in entries {
       if entry.weight == weight and tag.stand_ins.words().any(name => name == entry.name) {
-        return Answer { standing: (weight, -1), entry: entry.text }
+        // More parts are better, but no tag has enough to reach the zero that a match has.
+        return Answer { standing: (weight, tag.parts - 4), entry: entry.text }
       }
     }
   }
