@@ -60,6 +60,7 @@ Where SPEC.md is silent about media types, the package follows RFC 9110, section
 - A missing header refuses nothing and names no entry. Without Accept all types are equally heavy, and without Accept-Language all variants are equal in language. Without Accept-Encoding `identity` ranks above the other codings, which are equal.
 - Accepted variants are ordered by the type's weight, then the type's place, then the language's weight (a stand-in after a match of equal weight), then the coding's, then the program's order. Weights are never multiplied.
 - A type's place is the position of the program's first variant with that media type, whether or not that variant is accepted. Earlier is better. Two types are the same just when Vary counts them as the same.
+- Among languages decided by stand-ins of equal weight, the offered tag with more parts ranks first, even if their entries differ. That counts as language, so it comes before coding. Parts don't count between matches.
 - Refused variants stay in the program's order. Each gives every header that refused it, with the zero entry or the fact that nothing matched.
 - Languages alone, or codings alone, are ranked by the same rules.
 - Vary names `Accept` if the variants' media types differ (the order of parameters is no difference), `Accept-Language` if their languages differ (having none counts as one) or any is in the default language that it's given, and `Accept-Encoding` if any isn't `identity`, in that order.

@@ -115,7 +115,11 @@ A malformed header fails with a `HeaderError`, which has the `header`, the `line
 
 Variants are ordered by their type's weight, then their type's place, then their language, then their coding, and then your order. A type's place is the position of your first variant with that media type, even if that variant is refused. So among types that the client weights alike, it gets the first that it can take, even if a later one is in a language that it prefers. Types that differ in a parameter, such as `charset`, are different types.
 
-`en` serves `en-GB`, and `en-GB` stands in for `en` but never for `en-US`. A variant with no language, or with the `identity` coding, needn't be asked for. NOTES.md has the exact rules. As with Accept, there's no limit on size, and ranking compares each variant with each entry.
+`en` serves `en-GB`, and `en-GB` stands in for `en` but never for `en-US`. A stand-in ranks after a match of equal weight, and among stand-ins of equal weight your tag with more parts comes first, so `zh-Hant-TW` gets `zh-Hant` before `zh`. A variant with no language, or with the `identity` coding, needn't be asked for. NOTES.md has the exact rules. As with Accept, there's no limit on size, and ranking compares each variant with each entry.
+
+Stand-ins have two limits:
+- **A lighter match stops a heavier stand-in.** With pages in `en` and `de`, `en-US, de;q=0.9` gets English, but `en-US, de;q=0.9, en;q=0.8` gets German. In the same way, `zh;q=0.9` decides for both `zh` and `zh-Hant`, so `zh-CN, zh;q=0.9` and `zh-Hant-TW, zh;q=0.9` both get the one that you list first. List `zh` first, so that readers of `zh-CN` get it.
+- **A page in `en-GB` doesn't serve `en-US`.** A reader who only asks for `en-US` is refused it, or gets it marked as a fallback if `en-GB` is your default. Tag the page `en` to serve both.
 
 ## A default language
 Name a default, and a reader who asks for none of your languages still gets a page:
@@ -183,8 +187,9 @@ Languages, codings and variants, for any headers, with any default language or n
 - `Language.parse` and `Coding.parse` accept just the text that's a tag or a coding, and keep it in lower case. A printed Language, Coding or NamePreference has no ASCII control character but a tab.
 - The headers are accepted just when each entry of each line is well formed. A header is then missing just when it has no lines, and otherwise has its lines' entries in order, with the names and weights that were written.
 - Each variant appears exactly once in a ranking. It's accepted just when it passes all three headers or is a fallback, and then names each header's deciding entry. Otherwise it gives each header that refused it, with that header's deciding entry, if any.
-- Accepted variants are ordered by their type's weight, then their language's, then their coding's, and then your order. In language, a stand-in (`en-GB` serving `en`) comes after a match of equal weight, and a fallback comes before a variant with no language. Refused variants are in your order.
-- Languages alone and codings alone are ranked by the same rules.
+- Accepted variants are ordered by their type's weight, then their type's place, then their language's weight, then their coding's, and then your order. In language, a stand-in (`en-GB` serving `en`) comes after a match of equal weight, the tag with more parts comes first among stand-ins of equal weight, and a fallback comes before a variant with no language. Refused variants are in your order.
+- If one of your types is heavier than the one that's sent, or as heavy and listed earlier, every variant of it was refused. So that's the only way for Accept-Language or Accept-Encoding to change the type.
+- Languages alone and codings alone are ranked by the same rules. If one entry stands in for two of those languages, the one that's nearer to it comes first.
 - The variant that's sent has no deciding entry of weight zero. If any variant passes all three headers, one is sent. A request with none of the headers is refused nothing.
 - If an entry names a variant's whole tag or its coding, and each such entry has a weight of zero, no `*`, stand-in or default brings the variant back.
 - The default steps in just when no variant that has a language passes all three headers. All that changes then is that a variant with exactly the default's tag is no longer refused for matching nothing in Accept-Language.

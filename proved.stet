@@ -6,7 +6,7 @@ import ./mediatypes {
   spells_preference, Headers, ParsedHeaders, Variant, negotiate_variants, passes, rank_variants,
   vary, vary_naming, standing_of, type_entry, times_ranked, NamePreference, deciding_index,
   Language, fallback_for, is_sendable, is_longest_match, longest_match, passes_type, passes_coding,
-  covers_tag, negotiate_languages, type_standing, place_of, can_stand_in, continues,
+  covers_tag, negotiate_languages, type_standing, place_of, can_stand_in, continues, part_count,
 }
 import ./src/grammar
 import ./src/weights
@@ -243,6 +243,10 @@ pub proof fn the_nearer_tag_comes_first(
   require continues(near_tag, far_tag)
 
   claim near < far
+
+  prove not covers_tag(entry, near_tag) and not covers_tag(entry, far_tag)
+  prove near_tag == far_tag + ['-'] + near_tag[far_tag.size + 1..]
+  prove part_count(near_tag) > part_count(far_tag)
 }
 
 // A request with none of the three headers is refused nothing.

@@ -30,6 +30,7 @@ pub fn negotiate_languages(
   default_language: Language? = none,
 ) -> NameRanking<Language> fails HeaderError {
   claim terminates
+  claim if succeeds { parse_name_header(lines, :language) returns _ }
   claim if parse_name_header(lines, :language) fails error { fails error }
   claim if parse_name_header(lines, :language) returns parsed {
     is_any_wanted = any offer in offers { passes_language(parsed, offer) }
@@ -82,7 +83,7 @@ fn rank_names<Offer: Copy + Owned>(
 ) -> NameRanking<Offer> {
   proved require offers.size == verdicts.size
 
-  spec scores = verdicts.map(verdict => Size(verdict.score))
+  spec scores = verdicts.map(verdict => verdict.full_score())
 
   claim lists_each_once(result, offers.size)
   claim every outcome in result.accepted + result.refused {
@@ -104,7 +105,7 @@ fn rank_names<Offer: Copy + Owned>(
     }
   }
 
-  positions = order.by_score(verdicts.map(verdict => Size(verdict.score)), refused_score)
+  positions = order.by_score(verdicts.map(verdict => verdict.full_score()), (refused_score, 0))
   accepted = positions.accepted.map(index => outcome_at(index, offers, verdicts))
   refused = positions.refused.map(index => outcome_at(index, offers, verdicts))
   prove accepted.map(outcome => outcome.offer_index) == positions.accepted
@@ -128,12 +129,12 @@ fn outcome_at<Offer: Copy + Owned>(
 }
 
 // Whether each offer is listed once, in the right list and place, with its deciding entry and mark.
-pub spec fn is_right_ranking<Offer: Copy + Owned>(
+pub spec fn is_right_ranking<Offer: Copy + Owned, Standing: Exact + Ordered>(
   ranking: NameRanking<Offer>,
   offers: [Offer],
   entry_for: fn(Offer) -> NamePreference?,
   is_acceptable: fn(Offer) -> Bool,
-  standing: fn(Offer) -> (Int, Bool),
+  standing: fn(Offer) -> Standing,
   is_fallback: fn(Offer) -> Bool,
 ) -> Bool {
   lists_each_once(ranking, offers.size)

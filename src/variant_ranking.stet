@@ -114,10 +114,11 @@ fn rank_judged(variants: [Variant], verdicts: [Verdicts]) -> VariantRanking {
   places = type_places(variants)
   scores = List.filled_by(verdicts.size, index => verdicts[index].score(places[index]))
   positions = order.by_score(scores, refused_variant_score)
-  VariantRanking {
-    accepted: positions.accepted.map(index => verdicts[index].choice(variants[index], index)),
-    refused: positions.refused.map(index => verdicts[index].refusal(variants[index], index)),
-  }
+  accepted = positions.accepted.map(index => verdicts[index].choice(variants[index], index))
+  refused = positions.refused.map(index => verdicts[index].refusal(variants[index], index))
+  prove accepted.map(choice => choice.variant_index) == positions.accepted
+  prove refused.map(refusal => refusal.variant_index) == positions.refused
+  VariantRanking { accepted, refused }
 }
 
 // What each header says of one variant.
@@ -150,14 +151,14 @@ fn Verdicts.is_refusal(self) -> Bool {
 }
 
 // A greater tuple is better, so a later part can only break a tie.
-type VariantScore = (Int, Int, Int, Int)
+type VariantScore = (Int, Int, Int, Int, Int)
 
-const refused_variant_score: VariantScore = (refused_score, 0, 0, 0)
+const refused_variant_score: VariantScore = (refused_score, 0, 0, 0, 0)
 
 // No two types share a place, so language and coding only order the variants of one type.
 fn Verdicts.score(self, type_place: Size) -> VariantScore {
   if @is_refusal() { return refused_variant_score }
-  (@media_type.score, -type_place, @language.score, @coding.score)
+  (@media_type.score, -type_place, @language.score, @language.tiebreak, @coding.score)
 }
 
 fn Verdicts.choice(self, variant: Variant, variant_index: Size) -> VariantChoice {
@@ -217,7 +218,7 @@ pub spec fn standing_of(
   variants: [Variant],
   variant: Variant,
   fallback: Language?,
-) -> (Int, Int, (Int, Bool), Bool, (Int, Bool)) {
+) -> (Int, Int, (Int, Bool, Int), Bool, (Int, Bool)) {
   (
     type_standing(headers.accept, variant.media_type),
     -place_of(variants, variant.media_type),

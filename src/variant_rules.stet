@@ -54,11 +54,18 @@ pub spec fn falls_back(
     and language_entry(header, offer) is none
 }
 
-// A greater tuple is better, so a stand-in comes after a match of equal weight.
-pub spec fn language_standing(header: List<NamePreference>?, offer: Language?) -> (Int, Bool) {
-  entry = language_entry(header, offer) else return (0, true)
-  (entry.weight, offer is some(language) and covers_tag(entry, language.tag))
+// A greater tuple is better, so a stand-in comes after a match of equal weight. The tag's parts
+// only count between stand-ins.
+pub spec fn language_standing(header: List<NamePreference>?, offer: Language?) -> (Int, Bool, Int) {
+  entry = language_entry(header, offer) else return (0, true, 0)
+  if offer is some(language) and not covers_tag(entry, language.tag) {
+    (entry.weight, false, part_count(language.tag))
+  } else {
+    (entry.weight, true, 0)
+  }
 }
+
+pub spec fn part_count(tag: [u8]) -> Int { tag.count(byte => byte == '-') + 1 }
 
 pub spec fn continues(longer: [u8], shorter: [u8]) -> Bool {
   shorter.size < longer.size and longer[..shorter.size] == shorter and longer[shorter.size] == '-'

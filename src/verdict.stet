@@ -16,9 +16,18 @@ const lowest_score = 1
 const fallback_score = lowest_score + 2
 
 // What one header says of an offer, and the entry that decided it, if any.
-data Verdict<Entry> { score: Score, preference: Entry? = none }
+data Verdict<Entry> {
+  score: Score,
+  tiebreak: Size = 0,  // Between equal scores, a higher one is better.
+  preference: Entry? = none,
+}
 
 fn Verdict.is_refusal(self) -> Bool { @score == refused_score }
+
+// A greater tuple is better, and all refusals are equal.
+fn Verdict.full_score(self) -> (Int, Int) {
+  if @is_refusal() { (refused_score, 0) } else { (@score, @tiebreak) }
+}
 
 fn Verdict.is_fallback(self) -> Bool { @score == fallback_score and @preference is none }
 
@@ -50,6 +59,7 @@ fn judge_language(header: List<NamePreference>?, language: Language?) -> Verdict
   claim not result.is_fallback()
   claim if result.score > 0 {
     result.score == 2 * standing.0 + if standing.1 { 1 } else { 0 }
+      and result.tiebreak == standing.2
   }
 
   preferences = header else return Verdict { score: lowest_score }
@@ -58,9 +68,14 @@ fn judge_language(header: List<NamePreference>?, language: Language?) -> Verdict
   matched = find_longest_match(preferences, tag).map(index => preferences[index])
   is_open = if matched is some(entry) { entry.name is none and entry.weight > 0 } else { true }
   if is_open and find_stand_in(preferences, tag) is some(index) {
-    // This ranks after a match of the same weight, and above any lighter entry.
+    // This ranks after a match of the same weight, and above any lighter entry. A tag with more
+    // parts wins a tie, so that `zh-Hant-TW` gets `zh-Hant` before `zh`.
     stand_in = preferences[index]
-    return Verdict { score: 2 * stand_in.weight, preference: stand_in }
+    return Verdict {
+      score: 2 * stand_in.weight,
+      tiebreak: tag.count("-") + 1,
+      preference: stand_in,
+    }
   }
 
   Verdict { score: score_of(matched?.weight else 0), preference: matched }

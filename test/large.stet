@@ -109,6 +109,16 @@ fn run_huge_headers() {
         == 10_000
   })
 
+  run_case("one entry that stands in for many tags, each longer than the last", () => {
+    tags = List.filled_by(2000, index => Language.parse("en" + "-x".repeat(index)))
+    headers = Headers { accept_language: ["en" + "-x".repeat(repeats * 5)] }
+    longest_first = List.filled_by(tags.size, n => tags.size - 1 - n)
+    alone = negotiate_languages(headers.accept_language, tags)
+    pages = tags.map(language => Variant { ..variants[0], language })
+    alone.accepted.map(outcome => Int(outcome.offer_index)) == longest_first
+      and accepted_indexes(headers, pages) == longest_first
+  })
+
   run_case("many tied variants", () => {
     many = List.filled_by(repeats, index => variants[index % 2])
     headers = Headers { accept: ["*/*"], accept_language: ["*"], accept_encoding: ["gzip"] }
