@@ -25,6 +25,10 @@ When variants are ranked:
 11. A fallback is always in the default language, and always passes Accept and Accept-Encoding.
 12. Accept-Language and Accept-Encoding change the media type that I get only by refusing every variant of a better one.
 
+For a program that imports the package:
+
+13. It can say `must not panic` and be released, whichever of the package's calls it makes.
+
 ## Other rules
 Where SPEC.md is silent about media types, the package follows RFC 9110, sections 8.3.1 and 12.5.1.
 

@@ -206,6 +206,7 @@ The proofs stop at their definitions. "Well formed" means the grammar in src/gra
 - Which `problem` an error reports, and just where its `offset` points. For a HeaderError, also that it names the right header and line, that its offset is within that line, and that it's about the first malformed entry.
 - That a printed MediaType or Preference parses back to the same value, with its parameters in order. All 1,001 weights, every form of entry and every ASCII character in a value are tried.
 - `MediaType.parameter(name)`, that `Variant.parse` puts its three parts together, and the text that a Language, a Coding or a NamePreference prints.
+- That your program can say `must not panic` and still be released. test/caller.sh releases a separate one that makes every call.
 - Speed, including that parsing takes time in proportion to the text, and that a long offer doesn't slow its comparison with each entry, and that a long stand-in or default isn't copied for each variant. Inputs of up to about 20 MB are tried, each with limits on time and memory (test/large.stet).
 
 The whole path from text to ranking is also compared with a plain model, on generated lists, for types, languages, codings and variants, with and without a default language.

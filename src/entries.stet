@@ -3,6 +3,7 @@
 // Splits a list at its first comma that's outside quotes, and returns the entry before that comma
 // and the list after it. If there's no such comma, the entry is the whole text.
 pub fn cut_first(list: Str) -> (Str, Str?) {
+  claim result.0.size <= list.size and if result.1 is some(rest) { rest.size < list.size }
   claim match result {
     (entry, some(rest)) => {
       list.bytes == entry.bytes + [','] + rest.bytes and is_separator(list, entry.size)

@@ -81,7 +81,7 @@ fn rank_names<Offer: Copy + Owned>(
   offers: [Offer],
   verdicts: [Verdict<NamePreference>],
 ) -> NameRanking<Offer> {
-  proved require offers.size == verdicts.size
+  require offers.size == verdicts.size
 
   spec scores = verdicts.map(verdict => verdict.full_score())
 
@@ -118,7 +118,7 @@ fn outcome_at<Offer: Copy + Owned>(
   offers: [Offer],
   verdicts: [Verdict<NamePreference>],
 ) -> NameOutcome<Offer> {
-  proved require index < offers.size and index < verdicts.size
+  require index < offers.size and index < verdicts.size
 
   NameOutcome {
     offer: offers[index],

@@ -7,6 +7,8 @@ pub data Order {
 }
 
 pub fn by_score<Score: Ordered>(scores: [Score], refusal: Score) -> Order {
+  claim result.accepted.all(index => index < scores.size)
+  claim result.refused.all(index => index < scores.size)
   claim every index in result.accepted { index < scores.size and scores[index] != refusal }
   claim every index in result.refused { index < scores.size and scores[index] == refusal }
   claim every index in 0..scores.size { times_listed(result.accepted, result.refused, index) == 1 }
@@ -18,20 +20,25 @@ pub fn by_score<Score: Ordered>(scores: [Score], refusal: Score) -> Order {
 
   claim is_ascending(result.refused)
 
+  // The sort is stable, which leaves ties in the offers' order.
+  sorted = scores.sorted_indexes((a, b) => a > b)
+
   var accepted = List<Size>(), refused = List<Size>()
-  for index, score in scores {
-    invariant every earlier in accepted { earlier < index and scores[earlier] != refusal }
-    invariant every earlier in refused { earlier < index and scores[earlier] == refusal }
-    invariant is_ascending(accepted) and is_ascending(refused)
-    invariant every other in 0..scores.size {
-      times_listed(accepted, refused, other) == if other < index { 1 } else { 0 }
+  for done, index in sorted {
+    invariant accepted.all(earlier => earlier < scores.size)
+    invariant refused.all(earlier => earlier < scores.size)
+    invariant every earlier in refused {
+      scores[earlier] == refusal and sorted[..done].has(earlier)
     }
 
-    if score == refusal { refused.push(index) } else { accepted.push(index) }
+    invariant is_ascending(refused)
+    invariant every other in 0..scores.size {
+      times_listed(accepted, refused, other) == if sorted[..done].has(other) { 1 } else { 0 }
+    }
+
+    if scores[index] == refusal { refused.push(index) } else { accepted.push(index) }
   }
 
-  // The sort is stable, which leaves ties in the offers' order.
-  accepted.sort_with((a, b) => scores[a] > scores[b])
   Order { accepted, refused }
 }
 

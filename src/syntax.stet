@@ -92,7 +92,8 @@ fn read_parameters(edit scanner: Scanner, edit item: Item) {
 
   claim succeeds == (written succeeds and grammar.is_consistent(written))
   claim if succeeds { holds(item, written) and has_same_name(item, old item) }
-  claim if fails ParseError { offset, .. } { offset <= text.size }
+  claim scanner.text.size == old scanner.text.size
+  claim if fails ParseError { offset, .. } { offset <= scanner.text.size }
 
   spec var done = List<grammar.Parameter>()
   while scanner.eat(";") {
@@ -143,7 +144,8 @@ fn read_parameter(edit scanner: Scanner, edit item: Item) {
     is_at(scanner, text, written.end) and is_added(old item, written, item)
   }
 
-  claim if fails ParseError { offset, .. } { offset <= text.size }
+  claim scanner.text.size == old scanner.text.size
+  claim if fails ParseError { offset, .. } { offset <= scanner.text.size }
 
   conflict = error_here(scanner, :conflicting_parameter)
   name = read_token(edit scanner, :expected_parameter).lower_ascii()
@@ -179,7 +181,8 @@ fn read_value(edit scanner: Scanner) -> Text {
     result.bytes == written.bytes and is_at(scanner, text, written.end)
   }
 
-  claim if fails ParseError { offset: at, .. } { at <= text.size }
+  claim scanner.text.size == old scanner.text.size
+  claim if fails ParseError { offset: at, .. } { at <= scanner.text.size }
 
   // A quoted value ends just where the splitter takes it to end.
   claim if succeeds and text[start] == '"' and quoting_after(text[..start]) is :outside {
@@ -223,7 +226,8 @@ fn read_token(edit scanner: Scanner, if_missing: Problem) -> Str {
       and result.bytes == text[start..scanner.offset()]
   }
 
-  claim if fails ParseError { offset, .. } { offset <= text.size }
+  claim scanner.text.size == old scanner.text.size
+  claim if fails ParseError { offset, .. } { offset <= scanner.text.size }
 
   token = scanner.eat_while(token_characters)
   if token.is_empty() { fail error_here(scanner, if_missing) }
@@ -235,6 +239,8 @@ fn is_control(character: Char) -> Bool {
 }
 
 fn error_here(scanner: Scanner, problem: Problem) -> ParseError {
+  claim result.offset <= scanner.text.size
+
   ParseError { problem, offset: scanner.offset() }
 }
 

@@ -109,7 +109,7 @@ pub fn rank_variants(
 }
 
 fn rank_judged(variants: [Variant], verdicts: [Verdicts]) -> VariantRanking {
-  proved require variants.size == verdicts.size
+  require variants.size == verdicts.size
 
   places = type_places(variants)
   scores = List.filled_by(verdicts.size, index => verdicts[index].score(places[index]))
@@ -137,7 +137,7 @@ fn judge_variant(headers: ParsedHeaders, variant: Variant) -> Verdicts {
 }
 
 fn accepts_a_language(variants: [Variant], verdicts: [Verdicts]) -> Bool {
-  proved require variants.size == verdicts.size
+  require variants.size == verdicts.size
 
   for index, variant in variants {
     if variant.language is not none and not verdicts[index].is_refusal() { return true }

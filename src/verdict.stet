@@ -83,6 +83,7 @@ fn judge_language(header: List<NamePreference>?, language: Language?) -> Verdict
 
 // Returns the position of the longest entry that matches a tag, and the earliest if several do.
 fn find_longest_match(preferences: [NamePreference], tag: Str) -> Size? {
+  claim if result is some(index) { index < preferences.size }
   claim result == longest_match(preferences, tag)
   claim match result {
     some(index) => is_longest_match(preferences, index, tag)
@@ -110,6 +111,7 @@ fn find_longest_match(preferences: [NamePreference], tag: Str) -> Size? {
 // Returns the position of the heaviest entry that can stand in for a tag, as `en-GB` can for `en`,
 // and the earliest if several can.
 fn find_stand_in(preferences: [NamePreference], tag: Str) -> Size? {
+  claim if result is some(index) { index < preferences.size }
   claim result == best_stand_in(preferences, tag)
 
   var best: Size? = none, best_weight = 0
