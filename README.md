@@ -109,6 +109,12 @@ Vary: Accept, Accept-Language, Accept-Encoding
 | `negotiate_languages(lines, languages, default_language)`, `negotiate_codings(lines, codings)` | A ranking by one header, with `accepted`, `best()` and `refused`. Each item has its `offer`, `offer_index`, `is_fallback` and deciding `preference`, if any. The default may be left out. |
 | `vary(variants, default_language)` | The value of the Vary header, which may be empty. Leave out the default if you rank without one. |
 
+**The second argument of `Variant.parse` is always a language.** So `Variant.parse("text/css", "gzip")` gives an uncompressed variant in the language `gzip`, with no error, and you'd send compressed bytes unmarked. The package can't tell from the text, since `br` is both a coding and a language. For a compressed variant with no language, label the coding:
+
+```stet
+stylesheet = Variant.parse("text/css", coding: "gzip")
+```
+
 An entry for a language or a coding is a NamePreference, with a `weight` and a name, which `entry.name?.value` gives (none for `*`). It prints as `de-ch;q=0.5` does, since tags and codings are kept in lower case.
 
 A malformed header fails with a `HeaderError`, which has the `header`, the `line_index` from 0, the `problem` and the byte `offset` in that line. Its message counts lines from 1.

@@ -300,3 +300,10 @@ test "a reader gets the nearer tag, even if only the farther one is compressed" 
   headers = Headers { accept_language: ["zh-Hant-TW"], accept_encoding: ["gzip"] }
   expect order(negotiate_variants(headers, variants)) == [1, 0]
 }
+
+test "README.md's compressed stylesheet has no language, and isn't sent to a client without gzip" {
+  stylesheet = Variant.parse("text/css", coding: "gzip")
+  expect stylesheet.language is none and stylesheet.coding.name == "gzip"
+  expect negotiate_variants(Headers { accept_encoding: ["identity"] }, [stylesheet]).best() is none
+  expect vary([stylesheet]) == "Accept-Encoding"
+}

@@ -57,3 +57,9 @@ test "any other coding is refused" {
     offset: 0,
   }
 }
+
+test "the second part is a language, even if it's also the name of a coding" {
+  name = each("gzip", "br")
+  variant = Variant.parse("text/css", name)
+  expect variant.language?.tag == name and variant.coding.is_identity()
+}
