@@ -181,3 +181,14 @@ test "no number of parts lifts a stand-in above a match, or above a heavier stan
   ranking = languages(["{long}-c-d;q=0.5, de;q=0.5, en-GB;q=0.501"], "{long} {long}-c de en")
   expect ranking.accepted.map(outcome => outcome.offer_index) == [3, 2, 1, 0]
 }
+
+test "stand-ins have the two limits that README.md gives" {
+  expect languages(["en-US, de;q=0.9"], "en de").best()?.offer.tag == "en"
+  expect languages(["en-US, de;q=0.9, en;q=0.8"], "en de").best()?.offer.tag == "de"
+
+  line = each("zh-CN, zh;q=0.9", "zh-Hant-TW, zh;q=0.9")
+  expect languages([line], each("zh zh-Hant", "zh-Hant zh")).best()?.offer_index == 0
+
+  expect languages(["en-US"], "en-GB").best() is none
+  expect describe(with_default("en-GB", ["en-US"], "de en-GB").accepted) == ["en-gb as a fallback"]
+}
