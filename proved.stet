@@ -245,6 +245,8 @@ pub proof fn the_nearer_tag_comes_first(
   claim near < far
 
   prove not covers_tag(entry, near_tag) and not covers_tag(entry, far_tag)
+
+  // The nearer tag has all of the other's parts, and at least one more.
   prove near_tag == far_tag + ['-'] + near_tag[far_tag.size + 1..]
   prove part_count(near_tag) > part_count(far_tag)
 }
@@ -370,8 +372,6 @@ pub proof fn no_reader_goes_without_a_language(
       or any refusal in rank_variants(headers, variants, default_language).refused {
         refusal.variant_index == index
       }
-  } by {
-    variant_is_listed(headers, variants, default_language, index)
   }
 }
 

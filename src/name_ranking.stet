@@ -108,8 +108,6 @@ fn rank_names<Offer: Copy + Owned>(
   positions = order.by_score(verdicts.map(verdict => verdict.full_score()), (refused_score, 0))
   accepted = positions.accepted.map(index => outcome_at(index, offers, verdicts))
   refused = positions.refused.map(index => outcome_at(index, offers, verdicts))
-  prove accepted.map(outcome => outcome.offer_index) == positions.accepted
-  prove refused.map(outcome => outcome.offer_index) == positions.refused
   NameRanking { accepted, refused }
 }
 

@@ -25,13 +25,10 @@ pub fn by_score<Score: Ordered>(scores: [Score], refusal: Score) -> Order {
 
   var accepted = List<Size>(), refused = List<Size>()
   for done, index in sorted {
-    invariant accepted.all(earlier => earlier < scores.size)
-    invariant refused.all(earlier => earlier < scores.size)
     invariant every earlier in refused {
       scores[earlier] == refusal and sorted[..done].has(earlier)
     }
 
-    invariant is_ascending(refused)
     invariant every other in 0..scores.size {
       times_listed(accepted, refused, other) == if sorted[..done].has(other) { 1 } else { 0 }
     }

@@ -114,11 +114,10 @@ fn rank_judged(variants: [Variant], verdicts: [Verdicts]) -> VariantRanking {
   places = type_places(variants)
   scores = List.filled_by(verdicts.size, index => verdicts[index].score(places[index]))
   positions = order.by_score(scores, refused_variant_score)
-  accepted = positions.accepted.map(index => verdicts[index].choice(variants[index], index))
-  refused = positions.refused.map(index => verdicts[index].refusal(variants[index], index))
-  prove accepted.map(choice => choice.variant_index) == positions.accepted
-  prove refused.map(refusal => refusal.variant_index) == positions.refused
-  VariantRanking { accepted, refused }
+  VariantRanking {
+    accepted: positions.accepted.map(index => verdicts[index].choice(variants[index], index)),
+    refused: positions.refused.map(index => verdicts[index].refusal(variants[index], index)),
+  }
 }
 
 // What each header says of one variant.
