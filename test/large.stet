@@ -9,7 +9,7 @@ import tasks
 
 const repeats = 500_000
 
-// No case needs more than half a second. This is CPU time, so a busy machine doesn't use it up.
+// No case needs more than about a second. This is CPU time, so a busy machine doesn't use it up.
 const time_limit = 10s
 const memory_limit = 2_000_000_000
 
