@@ -1,4 +1,6 @@
-import mediatypes { Coding, Language, MediaType, ParseError, Variant }
+import mediatypes {
+  Coding, Headers, Language, MediaType, ParseError, Variant, negotiate_variants, vary,
+}
 
 test "a variant has no language and the identity coding, unless they're given" {
   plain = Variant.parse("text/html")
@@ -62,4 +64,11 @@ test "the second part is a language, even if it's also the name of a coding" {
   name = each("gzip", "br")
   variant = Variant.parse("text/css", name)
   expect variant.language?.tag == name and variant.coding.is_identity()
+}
+
+test "README.md's compressed stylesheet has no language, and isn't sent to a client without gzip" {
+  stylesheet = Variant.parse("text/css", coding: "gzip")
+  expect stylesheet.language is none and stylesheet.coding.name == "gzip"
+  expect negotiate_variants(Headers { accept_encoding: ["identity"] }, [stylesheet]).best() is none
+  expect vary([stylesheet]) == "Accept-Encoding"
 }

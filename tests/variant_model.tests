@@ -5,6 +5,7 @@ import mediatypes {
   Coding, Headers, Language, NameRanking, Variant, negotiate_codings, negotiate_languages,
   negotiate_variants, vary,
 }
+import ./helpers { show }
 
 table Quality | written: Str | thousandths: Int {
   absent      | ""           | 1000
@@ -151,10 +152,6 @@ fn model_ranking(offers: [List<Answer>]) -> (List<Text>, List<Text>) {
   }
 
   (accepted, refused)
-}
-
-fn show<Shape: Shown>(entry: Shape?) -> Text {
-  if entry is some(found) { "{found}" } else { "-" }
 }
 
 fn mark(is_fallback: Bool) -> Str {
