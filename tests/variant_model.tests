@@ -217,19 +217,12 @@ test "a ranking of variants agrees with the model" (request: Request, offers: Li
 }
 
 test "languages alone agree with the model" (lines: Lines, tags: List<Tag>) {
+  default_tag = each_default()
   offers = tags.map(tag => Language.parse(tag.written))
-  expect describe(negotiate_languages(texts(lines, language_names), offers))
-    == model_ranking(tags.map(tag => [model_language(lines, tag)].list()))
-}
-
-test "languages alone, with a default, agree with the model" (lines: Lines, tags: List<Tag>) {
-  default_tag = each(Tag.all)
-  offers = tags.map(tag => Language.parse(tag.written))
-  ranking =
-    negotiate_languages(texts(lines, language_names), offers, Language.parse(default_tag.written))
+  ranking = negotiate_languages(texts(lines, language_names), offers, language_of(default_tag))
 
   steps_in = tags.all(tag => model_language(lines, tag).is_refused)
-  fallback: Tag? = if steps_in { default_tag } else { none }
+  fallback = if steps_in { default_tag } else { none }
   expect describe(ranking)
     == model_ranking(tags.map(tag => [model_language_or_fallback(lines, tag, fallback)].list()))
 }
