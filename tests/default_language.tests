@@ -66,6 +66,25 @@ test "a stand-in for the default isn't a fallback" {
     == ["0 - en-gb -", "1 - en-gb -", "4 - - -"]
 }
 
+test "the lightest entry for the default ranks it as a fallback would, but doesn't mark it" {
+  variants = [Variant.parse("text/html", coding: "gzip"), Variant.parse("text/html", "en")]
+  entry = each("en;q=0.001", "en-GB;q=0.001", "*;q=0.001")
+  asked = Headers { accept_language: [entry], accept_encoding: ["gzip"] }
+  expect choices(negotiate_variants(asked, variants, english()))
+    == ["1 - {entry.lower_ascii()} -", "0 - - gzip"]
+
+  unasked = Headers { ..asked, accept_language: ["fr"] }
+  expect choices(negotiate_variants(unasked, variants, english()))
+    == ["1 - - - fallback", "0 - - gzip"]
+}
+
+test "a reader who takes any language gets the site's favorite, and not the default" {
+  variants = [Variant.parse("text/html", "de"), Variant.parse("text/html", "en")]
+  headers = Headers { accept_language: ["fr, *;q=0.1"] }
+  expect choices(negotiate_variants(headers, variants, english()))
+    == ["0 - *;q=0.1 -", "1 - *;q=0.1 -"]
+}
+
 test "a default that no variant has changes nothing" {
   headers = Headers { accept_language: ["fr"] }
   variants = site() + [Variant.parse("text/html", "pt-BR")]
@@ -79,6 +98,13 @@ test "a default that the reader weighted zero stays refused" {
   ranking = negotiate_variants(headers, site(), english())
   expect choices(ranking) == ["4 - - -"]
   expect refusals(ranking)[..2] == ["0 language {entry}", "1 language {entry}, coding -"]
+}
+
+test "a star of weight zero refuses the default, even if an entry could stand in for it" {
+  variants = [Variant.parse("text/html", "de"), Variant.parse("text/html", "en")]
+  ranking = negotiate_variants(Headers { accept_language: ["en-GB, *;q=0"] }, variants, english())
+  expect ranking.best() is none
+  expect refusals(ranking) == ["0 language *;q=0", "1 language *;q=0"]
 }
 
 test "a malformed header fails in the same way with a default" {

@@ -82,6 +82,22 @@ test "a malformed entry gives its header, its line and its offset in that line" 
   }
 }
 
+test "a quoted comma doesn't split an entry of Accept-Language or Accept-Encoding" {
+  expect parse_one(:accept_language, [`de, en;x="a, b"`]) fails HeaderError {
+    header: :accept_language,
+    line_index: 0,
+    problem: :misplaced_parameter,
+    offset: 4,
+  }
+
+  expect parse_one(:accept_encoding, [`gzip;q="0,5"`]) fails HeaderError {
+    header: :accept_encoding,
+    line_index: 0,
+    problem: :invalid_weight,
+    offset: 7,
+  }
+}
+
 test "a quote can't run on into the next line" {
   expect parse_one(:accept, [`text/html;a="x`, `y"`]) fails HeaderError {
     header: :accept,

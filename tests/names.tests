@@ -80,6 +80,43 @@ test "a stand-in ranks between a match of its own weight and one that's a thousa
     == ["fr by *;q=0.002", "en by en-gb;q=0.002", "de by de;q=0.001"]
 }
 
+test "among stand-ins of equal weight, the tag with more parts comes first" {
+  cases: List<(Str, Str)> = [
+    ("zh-Hant-TW", "zh-hant zh"),
+    ("zh-Hant-TW, en", "en zh-hant zh"),
+    ("en-GB, zh-Hant-TW", "zh-hant zh en"),
+    ("zh-CN, zh-Hant-TW;q=0.999", "zh zh-hant"),
+    ("zh-CN, zh;q=0.9", "zh zh-hant"),
+    ("zh-Hant-TW, zh;q=0.9", "zh zh-hant"),
+  ]
+
+  (line, tags) = cases[each(0..cases.size)]
+  ranking = languages([line], "zh zh-Hant en")
+  expect ranking.accepted.map(outcome => outcome.offer.tag).join(" ") == tags
+}
+
+test "only the parts of the offered tag count, and not its length or the entry's parts" {
+  expect describe(languages(["abcdefgh-x-y-z, a-b-c"], "abcdefgh a-b").accepted)
+    == ["a-b by a-b-c", "abcdefgh by abcdefgh-x-y-z"]
+}
+
+test "no number of parts lifts a stand-in above a match, or above a heavier stand-in" {
+  long = "a" + "-b".repeat(5000)
+  ranking = languages(["{long}-c-d;q=0.5, de;q=0.5, en-GB;q=0.501"], "{long} {long}-c de en")
+  expect ranking.accepted.map(outcome => outcome.offer_index) == [3, 2, 1, 0]
+}
+
+test "stand-ins have the two limits that README.md gives" {
+  expect languages(["en-US, de;q=0.9"], "en de").best()?.offer.tag == "en"
+  expect languages(["en-US, de;q=0.9, en;q=0.8"], "en de").best()?.offer.tag == "de"
+
+  line = each("zh-CN, zh;q=0.9", "zh-Hant-TW, zh;q=0.9")
+  expect languages([line], each("zh zh-Hant", "zh-Hant zh")).best()?.offer_index == 0
+
+  expect languages(["en-US"], "en-GB").best() is none
+  expect describe(with_default("en-GB", ["en-US"], "de en-GB").accepted) == ["en-gb as a fallback"]
+}
+
 test "a missing Accept-Language accepts every language, and an empty one accepts none" {
   expect describe(languages([]).accepted) == ["en", "en-us", "en-gb", "eng"]
   expect languages([""]).best() is none
@@ -156,39 +193,8 @@ test "a malformed Accept-Encoding fails" {
   }
 }
 
-test "among stand-ins of equal weight, the tag with more parts comes first" {
-  cases: List<(Str, Str)> = [
-    ("zh-Hant-TW", "zh-hant zh"),
-    ("zh-Hant-TW, en", "en zh-hant zh"),
-    ("en-GB, zh-Hant-TW", "zh-hant zh en"),
-    ("zh-CN, zh-Hant-TW;q=0.999", "zh zh-hant"),
-    ("zh-CN, zh;q=0.9", "zh zh-hant"),
-    ("zh-Hant-TW, zh;q=0.9", "zh zh-hant"),
-  ]
-
-  (line, tags) = cases[each(0..cases.size)]
-  ranking = languages([line], "zh zh-Hant en")
-  expect ranking.accepted.map(outcome => outcome.offer.tag).join(" ") == tags
-}
-
-test "only the parts of the offered tag count, and not its length or the entry's parts" {
-  expect describe(languages(["abcdefgh-x-y-z, a-b-c"], "abcdefgh a-b").accepted)
-    == ["a-b by a-b-c", "abcdefgh by abcdefgh-x-y-z"]
-}
-
-test "no number of parts lifts a stand-in above a match, or above a heavier stand-in" {
-  long = "a" + "-b".repeat(5000)
-  ranking = languages(["{long}-c-d;q=0.5, de;q=0.5, en-GB;q=0.501"], "{long} {long}-c de en")
-  expect ranking.accepted.map(outcome => outcome.offer_index) == [3, 2, 1, 0]
-}
-
-test "stand-ins have the two limits that README.md gives" {
-  expect languages(["en-US, de;q=0.9"], "en de").best()?.offer.tag == "en"
-  expect languages(["en-US, de;q=0.9, en;q=0.8"], "en de").best()?.offer.tag == "de"
-
-  line = each("zh-CN, zh;q=0.9", "zh-Hant-TW, zh;q=0.9")
-  expect languages([line], each("zh zh-Hant", "zh-Hant zh")).best()?.offer_index == 0
-
-  expect languages(["en-US"], "en-GB").best() is none
-  expect describe(with_default("en-GB", ["en-US"], "de en-GB").accepted) == ["en-gb as a fallback"]
+test "a decimal comma without quotes makes two good entries" {
+  ranking = codings(["gzip;q=0,5"], "gzip identity 5")
+  expect describe(ranking.accepted) == ["5 by 5", "identity"]
+  expect describe(ranking.refused) == ["gzip by gzip;q=0"]
 }

@@ -1,6 +1,6 @@
 // Among types of equal weight, the one that's listed first wins, whatever the languages.
 
-import mediatypes { Headers, Variant, negotiate_variants }
+import mediatypes { Headers, Variant, negotiate_variants, vary }
 import ./helpers { choices, english, order }
 
 fn order_for_reader(languages: Str, variants: [Variant]) -> List<Int> {
@@ -35,6 +35,19 @@ test "types that differ in any part have places of their own" {
   other = each("x/b;c=d;e=f", "a/x;c=d;e=f", "a/b;c=D;e=f", "a/b;c=f;e=d", `a/b;c="d;e=f"`)
   variants = [Variant.parse("a/b;c=d;e=f", "en"), Variant.parse(other, "de")]
   expect order_for_reader("de, en;q=0.5", variants) == [0, 1]
+}
+
+test "a different charset makes a different type, for places and for Vary alike" {
+  variants = [
+    Variant.parse("text/html;charset=utf-8", "en"),
+    Variant.parse("text/html;charset=iso-8859-1", "de"),
+    Variant.parse(`text/html;charset="UTF-8"`, "de"),
+  ]
+
+  expect order_for_reader("de, en;q=0.001", variants) == [2, 0, 1]
+  expect order_for_reader("de, en;q=0.001", variants[..2]) == [0, 1]
+  expect vary(variants) == "Accept, Accept-Language"
+  expect vary([variants[0], variants[2]]) == "Accept-Language"
 }
 
 test "a client that takes JSON and HTML alike gets the site's favorite, whatever its language" {

@@ -1,7 +1,7 @@
 // Which variants are refused, and the reasons that they give.
 
-import mediatypes { HeaderError, Headers, negotiate_variants }
-import ./helpers { choices, order, refusals, site }
+import mediatypes { HeaderError, Headers, Variant, negotiate_variants }
+import ./helpers { choices, english, order, refusals, site }
 
 test "a refused variant gives every header that refused it" {
   headers = Headers {
@@ -18,6 +18,25 @@ test "a refused variant gives every header that refused it" {
     "3 language de;q=0",
     "4 type application/json;q=0, coding *;q=0",
   ]
+}
+
+test "three zeros give three reasons, in order, even for the default language" {
+  page = [Variant.parse("text/html", "en", "gzip")]
+  headers = Headers {
+    accept: ["text/html;q=0"],
+    accept_language: ["en;q=0"],
+    accept_encoding: ["gzip;q=0"],
+  }
+
+  expect refusals(negotiate_variants(headers, page, english()))
+    == ["0 type text/html;q=0, language en;q=0, coding gzip;q=0"]
+}
+
+test "each header that matches nothing is a reason, except Accept-Language for the default" {
+  page = [Variant.parse("text/html", "en", "gzip")]
+  headers = Headers { accept: ["image/png"], accept_language: ["fr"], accept_encoding: ["br"] }
+  expect refusals(negotiate_variants(headers, page, english())) == ["0 type -, coding -"]
+  expect refusals(negotiate_variants(headers, page)) == ["0 type -, language -, coding -"]
 }
 
 test "empty headers match nothing" {
