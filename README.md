@@ -206,7 +206,7 @@ Languages, codings and variants, for any headers, with any default language or n
 - If two requests have the same lines for the headers that `vary` names, and both get a variant, they get the same one. If `vary` was given the same default, it has the same fallback mark too.
 - Reading the headers and the three `negotiate_` calls always end.
 
-The proofs stop at their definitions. "Well formed" means the grammar in src/grammar.stet, with the rules for `*` and `q` in `is_preference`, `is_name_preference` and `is_media_type`. Which entry decides for a type is defined in src/matching.stet. Which decides for a language or a coding, and what it means to pass a header, are in src/variant_rules.stet. `place_of` defines a type's place, and `fallback_for` defines when the default steps in. That those say what RFC 9110 and NOTES.md say is only tested. The proofs also assume the claims of Stet's std and scan, and that the library code which has no proofs works as documented. No rule is left to a check at run time.
+The proofs stop at their definitions. "Well formed" means the grammar in src/grammar.stet, with the rules for `*` and `q` in `is_preference`, `is_name_preference` and `is_media_type`. Which entry decides for a type is defined in src/matching.stet. Which decides for a language or a coding, and what it means to pass a header, are in src/header_rules.stet. A type's place, and when the default steps in, are in src/variant_rules.stet. That those say what RFC 9110 and NOTES.md say is only tested. The proofs also assume the claims of Stet's std and scan, and that the library code which has no proofs works as documented. No rule is left to a check at run time.
 
 ## What's only tested
 - Which `problem` an error reports, and just where its `offset` points. For a HeaderError, also that it names the right header and line, that its offset is within that line, and that it's about the first malformed entry.

@@ -37,11 +37,6 @@ fn MediaType.key(self) -> TypeKey {
   TypeKey { main_type: @main_type, subtype: @subtype, parameters }
 }
 
-// A type that no variant has comes after them all.
-pub spec fn place_of(variants: [Variant], media_type: MediaType) -> Int {
-  variants.find_where(variant => variant.media_type == media_type) else variants.size
-}
-
 proof fn keys_tell_types_apart(a: MediaType, b: MediaType) {
   claim (a.key() == b.key()) == (a == b)
 

@@ -1,135 +1,122 @@
-// What each header says of an offer, in the terms that the claims use. None of this is built into a
-// program. It repeats the rules on purpose, so that a slip in the code can't change it too.
-//
-// A header is its entries, or none if it's missing. An offer's `entry` is the one that decides.
+// What the three headers together say of a variant, in the terms that the claims use. Like
+// header_rules.stet, this repeats the code's rules on purpose, and is never built into a program.
 
 part of mediatypes
 
-pub spec fn type_entry(header: List<Preference>?, offer: MediaType) -> Preference? {
-  list = try header
-  list[try deciding_index(list, offer)]
+pub spec fn passes(headers: ParsedHeaders, variant: Variant) -> Bool {
+  passes_type(headers.accept, variant.media_type)
+    and passes_language(headers.accept_language, variant.language)
+    and passes_coding(headers.accept_encoding, variant.coding)
 }
 
-pub spec fn deciding_index(list: [Preference], offer: MediaType) -> Int? {
-  claim if result is some(index) { 0 <= index < list.size }
-  claim every index in 0..list.size { decides(list, index, offer) == (result == index) }
+// The default language if it steps in, which it does when no variant that has a language passes.
+pub spec fn fallback_for(
+  headers: ParsedHeaders,
+  variants: [Variant],
+  default_language: Language?,
+) -> Language? {
+  gets_a_language = any variant in variants {
+    variant.language is not none and passes(headers, variant)
+  }
 
-  range_list(0, list.size).find_where(index => decides(list, index, offer))
+  if gets_a_language { none } else { default_language }
 }
 
-pub spec fn passes_type(header: List<Preference>?, offer: MediaType) -> Bool {
-  header is none or (type_entry(header, offer) is some(entry) and entry.weight > 0)
+pub spec fn is_sendable(headers: ParsedHeaders, variant: Variant, fallback: Language?) -> Bool {
+  passes(headers, variant)
+    or (falls_back(headers.accept_language, variant.language, fallback)
+      and passes_type(headers.accept, variant.media_type)
+      and passes_coding(headers.accept_encoding, variant.coding))
 }
 
-// Weights are compared only between offers that pass. One with no entry counts as the lightest.
-pub spec fn type_standing(header: List<Preference>?, offer: MediaType) -> Int {
-  type_entry(header, offer)?.weight else 0
+// A type that no variant has comes after them all.
+pub spec fn place_of(variants: [Variant], media_type: MediaType) -> Int {
+  variants.find_where(variant => variant.media_type == media_type) else variants.size
 }
 
-pub spec fn language_entry(header: List<NamePreference>?, offer: Language?) -> NamePreference? {
-  list = try header
-  tag = (try offer).tag.bytes
-  stand_in = best_stand_in(list, tag)
-  longest = longest_match(list, tag) else return list[try stand_in]
-  is_star_above_zero = list[longest].name is none and list[longest].weight > 0
-  if is_star_above_zero and stand_in is some(index) { list[index] } else { list[longest] }
+// A greater tuple is better. A fallback and a variant with no language both lack a language entry,
+// so the fourth part puts the fallback first.
+pub spec fn standing_of(
+  headers: ParsedHeaders,
+  variants: [Variant],
+  variant: Variant,
+  fallback: Language?,
+) -> (Int, Int, (Int, Bool, Int), Bool, (Int, Bool)) {
+  (
+    type_standing(headers.accept, variant.media_type),
+    -place_of(variants, variant.media_type),
+    language_standing(headers.accept_language, variant.language),
+    falls_back(headers.accept_language, variant.language, fallback),
+    coding_standing(headers.accept_encoding, variant.coding),
+  )
 }
 
-pub spec fn passes_language(header: List<NamePreference>?, offer: Language?) -> Bool {
-  header is none
-    or offer is none
-    or (language_entry(header, offer) is some(entry) and entry.weight > 0)
-}
-
-// Whether the default language excuses an offer for matching nothing. Here and in the other rules,
-// `fallback` is the default language if it steps in, and is otherwise none.
-pub spec fn falls_back(
-  header: List<NamePreference>?,
-  offer: Language?,
+pub spec fn comes_before(
+  headers: ParsedHeaders,
+  variants: [Variant],
+  a: VariantChoice,
+  b: VariantChoice,
   fallback: Language?,
 ) -> Bool {
-  fallback is not none
-    and offer == fallback
-    and header is not none
-    and language_entry(header, offer) is none
+  first = standing_of(headers, variants, a.variant, fallback)
+  second = standing_of(headers, variants, b.variant, fallback)
+  first > second or (first == second and a.variant_index < b.variant_index)
 }
 
-// A greater tuple is better, so a stand-in comes after a match of equal weight. The tag's parts
-// only count between stand-ins.
-pub spec fn language_standing(header: List<NamePreference>?, offer: Language?) -> (Int, Bool, Int) {
-  entry = language_entry(header, offer) else return (0, true, 0)
-  if offer is some(language) and not covers_tag(entry, language.tag) {
-    (entry.weight, false, part_count(language.tag))
-  } else {
-    (entry.weight, true, 0)
+pub spec fn times_ranked(ranking: VariantRanking, index: Int) -> Int {
+  ranking.accepted.count(choice => choice.variant_index == index)
+    + ranking.refused.count(refusal => refusal.variant_index == index)
+}
+
+pub spec fn is_right_variant_choice(
+  choice: VariantChoice,
+  headers: ParsedHeaders,
+  variants: [Variant],
+  fallback: Language?,
+) -> Bool {
+  variant = choice.variant
+  choice.variant_index < variants.size
+    and identical(variant, variants[choice.variant_index])
+    and is_sendable(headers, variant, fallback)
+    and choice.is_fallback == falls_back(headers.accept_language, variant.language, fallback)
+    and identical(choice.type_preference, type_entry(headers.accept, variant.media_type))
+    and identical(
+      choice.language_preference,
+      language_entry(headers.accept_language, variant.language),
+    )
+    and identical(choice.coding_preference, coding_entry(headers.accept_encoding, variant.coding))
+}
+
+pub spec fn is_right_variant_refusal(
+  refusal: VariantRefusal,
+  headers: ParsedHeaders,
+  variants: [Variant],
+  fallback: Language?,
+) -> Bool {
+  refusal.variant_index < variants.size
+    and identical(refusal.variant, variants[refusal.variant_index])
+    and not is_sendable(headers, refusal.variant, fallback)
+    and identical(refusal.reasons, reasons_against(headers, refusal.variant, fallback))
+}
+
+pub spec fn reasons_against(
+  headers: ParsedHeaders,
+  variant: Variant,
+  fallback: Language?,
+) -> List<Reason> {
+  var reasons = List<Reason>()
+  if not passes_type(headers.accept, variant.media_type) {
+    reasons += [:accept(type_entry(headers.accept, variant.media_type))]
   }
-}
 
-pub spec fn part_count(tag: [u8]) -> Int { tag.count(byte => byte == '-') + 1 }
-
-pub spec fn continues(longer: [u8], shorter: [u8]) -> Bool {
-  shorter.size < longer.size and longer[..shorter.size] == shorter and longer[shorter.size] == '-'
-}
-
-pub spec fn covers_tag(entry: NamePreference, tag: [u8]) -> Bool {
-  if entry.name is some(name) { name.value.bytes == tag or continues(tag, name.value) }
-}
-
-// Every name is longer than `*`.
-pub spec fn length_of(entry: NamePreference) -> Int {
-  if entry.name is some(name) { name.value.size } else { 0 }
-}
-
-pub spec fn longest_match(list: [NamePreference], tag: [u8]) -> Int? {
-  claim if result is some(index) { 0 <= index < list.size }
-  claim every index in 0..list.size { is_longest_match(list, index, tag) == (result == index) }
-
-  range_list(0, list.size).find_where(index => is_longest_match(list, index, tag))
-}
-
-pub spec fn is_longest_match(list: [NamePreference], index: Int, tag: [u8]) -> Bool {
-  0 <= index < list.size and covers_tag(list[index], tag) and every other, entry in list {
-    if covers_tag(entry, tag) {
-      length_of(entry) < length_of(list[index])
-        or (length_of(entry) == length_of(list[index]) and other >= index)
-    }
+  if not passes_language(headers.accept_language, variant.language)
+      and not falls_back(headers.accept_language, variant.language, fallback) {
+    reasons += [:accept_language(language_entry(headers.accept_language, variant.language))]
   }
-}
 
-pub spec fn can_stand_in(entry: NamePreference, tag: [u8]) -> Bool {
-  entry.weight > 0 and entry.name is some(name) and continues(name.value, tag)
-}
-
-pub spec fn best_stand_in(list: [NamePreference], tag: [u8]) -> Int? {
-  claim if result is some(index) { 0 <= index < list.size }
-  claim every index in 0..list.size { is_best_stand_in(list, index, tag) == (result == index) }
-
-  range_list(0, list.size).find_where(index => is_best_stand_in(list, index, tag))
-}
-
-pub spec fn is_best_stand_in(list: [NamePreference], index: Int, tag: [u8]) -> Bool {
-  0 <= index < list.size and can_stand_in(list[index], tag) and every other, entry in list {
-    if can_stand_in(entry, tag) {
-      entry.weight < list[index].weight or (entry.weight == list[index].weight and other >= index)
-    }
+  if not passes_coding(headers.accept_encoding, variant.coding) {
+    reasons += [:accept_encoding(coding_entry(headers.accept_encoding, variant.coding))]
   }
-}
 
-pub spec fn coding_entry(header: List<NamePreference>?, offer: Coding) -> NamePreference? {
-  list = try header
-  named = list.filter(entry => entry.name?.value == offer.name)
-  stars = list.filter(entry => entry.name is none)
-  try (named + stars).first()
-}
-
-pub spec fn passes_coding(header: List<NamePreference>?, offer: Coding) -> Bool {
-  match coding_entry(header, offer) {
-    some(entry) => entry.weight > 0
-    none => header is none or offer.name == "identity"
-  }
-}
-
-// A greater tuple is better, so `identity` comes first if the header is missing.
-pub spec fn coding_standing(header: List<NamePreference>?, offer: Coding) -> (Int, Bool) {
-  (coding_entry(header, offer)?.weight else 0, header is none and offer.name == "identity")
+  reasons
 }
