@@ -5,8 +5,9 @@ import ./mediatypes {
   MediaType, Preference, covers, decides, is_preference, negotiate, parse_preferences, rank,
   spells_preference, Headers, ParsedHeaders, Variant, negotiate_variants, passes, rank_variants,
   vary, vary_naming, standing_of, type_entry, times_ranked, NamePreference, deciding_index,
-  Language, fallback_for, is_sendable, is_longest_match, longest_match, passes_type, passes_coding,
-  covers_tag, negotiate_languages, type_standing, place_of, can_stand_in, continues, part_count,
+  Language, active_default_for, is_sendable, is_longest_match, longest_match, passes_type,
+  passes_coding, covers_tag, negotiate_languages, type_standing, place_of, can_stand_in, continues,
+  part_count,
 }
 import ./src/grammar
 import ./src/weights
@@ -165,15 +166,15 @@ pub proof fn a_passing_variant_gets_an_answer(
   default_language: Language?,
   rival: Size,
 ) {
-  spec fallback = fallback_for(headers, variants, default_language)
+  spec active_default = active_default_for(headers, variants, default_language)
 
-  require rival < variants.size and is_sendable(headers, variants[rival], fallback)
+  require rival < variants.size and is_sendable(headers, variants[rival], active_default)
 
-  spec standing = standing_of(headers, variants, variants[rival], fallback)
+  spec standing = standing_of(headers, variants, variants[rival], active_default)
 
   claim rank_variants(headers, variants, default_language).best() is some(best)
-    and standing_of(headers, variants, best.variant, fallback) >= standing
-    and if standing_of(headers, variants, best.variant, fallback) == standing {
+    and standing_of(headers, variants, best.variant, active_default) >= standing
+    and if standing_of(headers, variants, best.variant, active_default) == standing {
       best.variant_index <= rival
     }
 

@@ -42,14 +42,14 @@ pub spec fn passes_language(header: List<NamePreference>?, offer: Language?) -> 
 }
 
 // Whether the default language excuses an offer for matching nothing. Here and in the other rules,
-// `fallback` is the default language if it steps in, and is otherwise none.
+// `active_default` is the default language if it steps in, and is otherwise none.
 pub spec fn falls_back(
   header: List<NamePreference>?,
   offer: Language?,
-  fallback: Language?,
+  active_default: Language?,
 ) -> Bool {
-  fallback is not none
-    and offer == fallback
+  active_default is not none
+    and offer == active_default
     and header is not none
     and language_entry(header, offer) is none
 }

@@ -34,15 +34,15 @@ pub fn negotiate_languages(
   claim if parse_name_header(lines, :language) fails error { fails error }
   claim if parse_name_header(lines, :language) returns parsed {
     is_any_wanted = any offer in offers { passes_language(parsed, offer) }
-    fallback = if is_any_wanted { none } else { default_language }
+    active_default = if is_any_wanted { none } else { default_language }
     succeeds
       and is_right_ranking(
         result,
         offers,
         offer => language_entry(parsed, offer),
-        offer => passes_language(parsed, offer) or falls_back(parsed, offer, fallback),
+        offer => passes_language(parsed, offer) or falls_back(parsed, offer, active_default),
         offer => language_standing(parsed, offer),
-        offer => falls_back(parsed, offer, fallback),
+        offer => falls_back(parsed, offer, active_default),
       )
   }
 

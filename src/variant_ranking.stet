@@ -58,22 +58,28 @@ pub fn rank_variants(
   variants: [Variant],
   default_language: Language? = none,
 ) -> VariantRanking {
-  spec fallback = fallback_for(headers, variants, default_language)
+  spec active_default = active_default_for(headers, variants, default_language)
 
   claim never panics
   claim every choice in result.accepted {
-    is_right_variant_choice(choice, headers, variants, fallback)
+    is_right_variant_choice(choice, headers, variants, active_default)
   }
 
   claim every refusal in result.refused {
-    is_right_variant_refusal(refusal, headers, variants, fallback)
+    is_right_variant_refusal(refusal, headers, variants, active_default)
   }
 
   claim every index in 0..variants.size { times_ranked(result, index) == 1 }
 
   claim every later in 0..result.accepted.size {
     every earlier in 0..later {
-      comes_before(headers, variants, result.accepted[earlier], result.accepted[later], fallback)
+      variant_ranks_above(
+        headers,
+        variants,
+        result.accepted[earlier],
+        result.accepted[later],
+        active_default,
+      )
     }
   }
 
@@ -84,68 +90,68 @@ pub fn rank_variants(
   }
 
   // Unless the default steps in, the ranking doesn't depend on it at all.
-  claim if fallback is none {
+  claim if active_default is none {
     identical(
       result,
       rank_judged(variants, variants.map(variant => judge_variant(headers, variant))),
     )
   }
 
-  var verdicts = variants.map(variant => judge_variant(headers, variant))
+  var judgments = variants.map(variant => judge_variant(headers, variant))
   prove every index, variant in variants {
-    verdicts[index].is_refusal() != passes(headers, variant)
+    judgments[index].is_refusal() != passes(headers, variant)
   }
 
-  prove accepts_a_language(variants, verdicts)
+  prove accepts_a_language(variants, judgments)
     == any variant in variants { variant.language is not none and passes(headers, variant) }
 
-  if default_language is some(language) and not accepts_a_language(variants, verdicts) {
+  if default_language is some(language) and not accepts_a_language(variants, judgments) {
     for index, variant in variants {
-      if variant.language == language { verdicts[index].language.fall_back() }
+      if variant.language == language { judgments[index].language.fall_back() }
     }
   }
 
-  rank_judged(variants, verdicts)
+  rank_judged(variants, judgments)
 }
 
-fn rank_judged(variants: [Variant], verdicts: [Verdicts]) -> VariantRanking {
-  require variants.size == verdicts.size
+fn rank_judged(variants: [Variant], judgments: [Judgment]) -> VariantRanking {
+  require variants.size == judgments.size
 
   places = type_places(variants)
-  scores = List.filled_by(verdicts.size, index => verdicts[index].score(places[index]))
+  scores = List.filled_by(judgments.size, index => judgments[index].score(places[index]))
   positions = order.by_score(scores, refused_variant_score)
   VariantRanking {
-    accepted: positions.accepted.map(index => verdicts[index].choice(variants[index], index)),
-    refused: positions.refused.map(index => verdicts[index].refusal(variants[index], index)),
+    accepted: positions.accepted.map(index => judgments[index].choice(variants[index], index)),
+    refused: positions.refused.map(index => judgments[index].refusal(variants[index], index)),
   }
 }
 
 // What each header says of one variant.
-data Verdicts {
+data Judgment {
   media_type: Verdict<Preference>,
   language: Verdict<NamePreference>,
   coding: Verdict<NamePreference>,
 }
 
-fn judge_variant(headers: ParsedHeaders, variant: Variant) -> Verdicts {
-  Verdicts {
+fn judge_variant(headers: ParsedHeaders, variant: Variant) -> Judgment {
+  Judgment {
     media_type: judge_type(headers.accept, variant.media_type),
     language: judge_language(headers.accept_language, variant.language),
     coding: judge_coding(headers.accept_encoding, variant.coding),
   }
 }
 
-fn accepts_a_language(variants: [Variant], verdicts: [Verdicts]) -> Bool {
-  require variants.size == verdicts.size
+fn accepts_a_language(variants: [Variant], judgments: [Judgment]) -> Bool {
+  require variants.size == judgments.size
 
   for index, variant in variants {
-    if variant.language is not none and not verdicts[index].is_refusal() { return true }
+    if variant.language is not none and not judgments[index].is_refusal() { return true }
   }
 
   false
 }
 
-fn Verdicts.is_refusal(self) -> Bool {
+fn Judgment.is_refusal(self) -> Bool {
   @media_type.is_refusal() or @language.is_refusal() or @coding.is_refusal()
 }
 
@@ -155,12 +161,12 @@ type VariantScore = (Int, Int, Int, Int, Int)
 const refused_variant_score: VariantScore = (refused_score, 0, 0, 0, 0)
 
 // No two types share a place, so language and coding only order the variants of one type.
-fn Verdicts.score(self, type_place: Size) -> VariantScore {
+fn Judgment.score(self, type_place: Size) -> VariantScore {
   if @is_refusal() { return refused_variant_score }
   (@media_type.score, -type_place, @language.score, @language.tiebreak, @coding.score)
 }
 
-fn Verdicts.choice(self, variant: Variant, variant_index: Size) -> VariantChoice {
+fn Judgment.choice(self, variant: Variant, variant_index: Size) -> VariantChoice {
   VariantChoice {
     variant,
     variant_index,
@@ -171,7 +177,7 @@ fn Verdicts.choice(self, variant: Variant, variant_index: Size) -> VariantChoice
   }
 }
 
-fn Verdicts.refusal(self, variant: Variant, variant_index: Size) -> VariantRefusal {
+fn Judgment.refusal(self, variant: Variant, variant_index: Size) -> VariantRefusal {
   var reasons = List<Reason>()
   if @media_type.is_refusal() { reasons.push(:accept(@media_type.preference)) }
   if @language.is_refusal() { reasons.push(:accept_language(@language.preference)) }

@@ -10,7 +10,7 @@ pub spec fn passes(headers: ParsedHeaders, variant: Variant) -> Bool {
 }
 
 // The default language if it steps in, which it does when no variant that has a language passes.
-pub spec fn fallback_for(
+pub spec fn active_default_for(
   headers: ParsedHeaders,
   variants: [Variant],
   default_language: Language?,
@@ -22,9 +22,13 @@ pub spec fn fallback_for(
   if gets_a_language { none } else { default_language }
 }
 
-pub spec fn is_sendable(headers: ParsedHeaders, variant: Variant, fallback: Language?) -> Bool {
+pub spec fn is_sendable(
+  headers: ParsedHeaders,
+  variant: Variant,
+  active_default: Language?,
+) -> Bool {
   passes(headers, variant)
-    or (falls_back(headers.accept_language, variant.language, fallback)
+    or (falls_back(headers.accept_language, variant.language, active_default)
       and passes_type(headers.accept, variant.media_type)
       and passes_coding(headers.accept_encoding, variant.coding))
 }
@@ -40,26 +44,26 @@ pub spec fn standing_of(
   headers: ParsedHeaders,
   variants: [Variant],
   variant: Variant,
-  fallback: Language?,
+  active_default: Language?,
 ) -> (Int, Int, (Int, Bool, Int), Bool, (Int, Bool)) {
   (
     type_standing(headers.accept, variant.media_type),
     -place_of(variants, variant.media_type),
     language_standing(headers.accept_language, variant.language),
-    falls_back(headers.accept_language, variant.language, fallback),
+    falls_back(headers.accept_language, variant.language, active_default),
     coding_standing(headers.accept_encoding, variant.coding),
   )
 }
 
-pub spec fn comes_before(
+pub spec fn variant_ranks_above(
   headers: ParsedHeaders,
   variants: [Variant],
   a: VariantChoice,
   b: VariantChoice,
-  fallback: Language?,
+  active_default: Language?,
 ) -> Bool {
-  first = standing_of(headers, variants, a.variant, fallback)
-  second = standing_of(headers, variants, b.variant, fallback)
+  first = standing_of(headers, variants, a.variant, active_default)
+  second = standing_of(headers, variants, b.variant, active_default)
   first > second or (first == second and a.variant_index < b.variant_index)
 }
 
@@ -72,13 +76,13 @@ pub spec fn is_right_variant_choice(
   choice: VariantChoice,
   headers: ParsedHeaders,
   variants: [Variant],
-  fallback: Language?,
+  active_default: Language?,
 ) -> Bool {
   variant = choice.variant
   choice.variant_index < variants.size
     and identical(variant, variants[choice.variant_index])
-    and is_sendable(headers, variant, fallback)
-    and choice.is_fallback == falls_back(headers.accept_language, variant.language, fallback)
+    and is_sendable(headers, variant, active_default)
+    and choice.is_fallback == falls_back(headers.accept_language, variant.language, active_default)
     and identical(choice.type_preference, type_entry(headers.accept, variant.media_type))
     and identical(
       choice.language_preference,
@@ -91,18 +95,18 @@ pub spec fn is_right_variant_refusal(
   refusal: VariantRefusal,
   headers: ParsedHeaders,
   variants: [Variant],
-  fallback: Language?,
+  active_default: Language?,
 ) -> Bool {
   refusal.variant_index < variants.size
     and identical(refusal.variant, variants[refusal.variant_index])
-    and not is_sendable(headers, refusal.variant, fallback)
-    and identical(refusal.reasons, reasons_against(headers, refusal.variant, fallback))
+    and not is_sendable(headers, refusal.variant, active_default)
+    and identical(refusal.reasons, reasons_against(headers, refusal.variant, active_default))
 }
 
 pub spec fn reasons_against(
   headers: ParsedHeaders,
   variant: Variant,
-  fallback: Language?,
+  active_default: Language?,
 ) -> List<Reason> {
   var reasons = List<Reason>()
   if not passes_type(headers.accept, variant.media_type) {
@@ -110,7 +114,7 @@ pub spec fn reasons_against(
   }
 
   if not passes_language(headers.accept_language, variant.language)
-      and not falls_back(headers.accept_language, variant.language, fallback) {
+      and not falls_back(headers.accept_language, variant.language, active_default) {
     reasons += [:accept_language(language_entry(headers.accept_language, variant.language))]
   }
 

@@ -117,11 +117,11 @@ fn model_language(lines: Lines, language: Tag?) -> Answer {
   answer_by(found)
 }
 
-// Pass the default language as `fallback` only if it steps in.
-fn model_language_or_fallback(lines: Lines, language: Tag?, fallback: Tag?) -> Answer {
+// Pass the default language as `active_default` only if it steps in.
+fn model_language_or_fallback(lines: Lines, language: Tag?, active_default: Tag?) -> Answer {
   answer = model_language(lines, language)
   is_unmatched = answer == Answer { is_refused: true }
-  if is_unmatched and language == fallback { Answer { entry: "- fallback" } } else { answer }
+  if is_unmatched and language == active_default { Answer { entry: "- fallback" } } else { answer }
 }
 
 fn model_coding(lines: Lines, compression: Compression) -> Answer {
@@ -204,11 +204,11 @@ test "a ranking of variants agrees with the model" (request: Request, offers: Li
       and not model_coding(request.codings, offer.compression).is_refused
   })
 
-  fallback = if gets_a_language { none } else { default_tag }
+  active_default = if gets_a_language { none } else { default_tag }
   answers: List<List<Answer>> = offers.map(
     offer => [
       model_type_in_place(request.types, offer.format, offers),
-      model_language_or_fallback(request.languages, offer.tag, fallback),
+      model_language_or_fallback(request.languages, offer.tag, active_default),
       model_coding(request.codings, offer.compression),
     ].list()
   )
@@ -222,9 +222,10 @@ test "languages alone agree with the model" (lines: Lines, tags: List<Tag>) {
   ranking = negotiate_languages(texts(lines, language_names), offers, language_of(default_tag))
 
   steps_in = tags.all(tag => model_language(lines, tag).is_refused)
-  fallback = if steps_in { default_tag } else { none }
-  expect describe(ranking)
-    == model_ranking(tags.map(tag => [model_language_or_fallback(lines, tag, fallback)].list()))
+  active_default = if steps_in { default_tag } else { none }
+  expect describe(ranking) == model_ranking(
+    tags.map(tag => [model_language_or_fallback(lines, tag, active_default)].list())
+  )
 }
 
 test "codings alone agree with the model" (lines: Lines, compressions: List<Compression>) {
