@@ -83,7 +83,7 @@ fn rank_names<Offer: Copy + Owned>(
 ) -> NameRanking<Offer> {
   require offers.size == verdicts.size
 
-  spec scores = verdicts.map(verdict => verdict.full_score())
+  spec standings = verdicts.map(verdict => verdict.standing)
 
   claim lists_each_once(result, offers.size)
   claim every outcome in result.accepted + result.refused {
@@ -93,19 +93,19 @@ fn rank_names<Offer: Copy + Owned>(
       and outcome.is_fallback == verdicts[outcome.offer_index].is_fallback()
   }
 
-  claim every outcome in result.accepted { verdicts[outcome.offer_index].score > 0 }
-  claim every outcome in result.refused { verdicts[outcome.offer_index].score == 0 }
+  claim every outcome in result.accepted { not verdicts[outcome.offer_index].is_refusal() }
+  claim every outcome in result.refused { verdicts[outcome.offer_index].is_refusal() }
   claim every later in 0..result.accepted.size {
     every earlier in 0..later {
       order.comes_before(
-        scores,
+        standings,
         result.accepted[earlier].offer_index,
         result.accepted[later].offer_index,
       )
     }
   }
 
-  positions = order.by_score(verdicts.map(verdict => verdict.full_score()), (refused_score, 0))
+  positions = order.by_standing(verdicts.map(verdict => verdict.standing))
   accepted = positions.accepted.map(index => outcome_at(index, offers, verdicts))
   refused = positions.refused.map(index => outcome_at(index, offers, verdicts))
   NameRanking { accepted, refused }
@@ -127,12 +127,12 @@ fn outcome_at<Offer: Copy + Owned>(
 }
 
 // Whether each offer is listed once, in the right list and place, with its deciding entry and mark.
-pub spec fn is_right_ranking<Offer: Copy + Owned, Standing: Exact + Ordered>(
+pub spec fn is_right_ranking<Offer: Copy + Owned, Merit: Exact + Ordered>(
   ranking: NameRanking<Offer>,
   offers: [Offer],
   entry_for: fn(Offer) -> NamePreference?,
   is_acceptable: fn(Offer) -> Bool,
-  standing: fn(Offer) -> Standing,
+  standing: fn(Offer) -> Merit,
   is_fallback: fn(Offer) -> Bool,
 ) -> Bool {
   lists_each_once(ranking, offers.size)

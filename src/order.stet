@@ -1,52 +1,71 @@
-// Puts offers in order, given a score for each.
+// Puts offers in order, given the standing of each, which is none for a refusal.
 
 // Each offer's position is in just one of these lists.
 pub data Order {
-  accepted: List<Size>,  // These have the highest score first, with ties in the offers' order.
-  refused: List<Size>,   // These have the score of a refusal, and are in the offers' order.
+  accepted: List<Size>,  // These are best first, with ties in the offers' order.
+  refused: List<Size>,   // These are in the offers' order.
 }
 
-pub fn by_score<Score: Ordered>(scores: [Score], refusal: Score) -> Order {
-  claim result.accepted.all(index => index < scores.size)
-  claim result.refused.all(index => index < scores.size)
-  claim every index in result.accepted { index < scores.size and scores[index] != refusal }
-  claim every index in result.refused { index < scores.size and scores[index] == refusal }
-  claim every index in 0..scores.size { times_listed(result.accepted, result.refused, index) == 1 }
+pub fn by_standing<Standing: Ordered>(standings: [Standing?]) -> Order {
+  claim result.accepted.all(index => index < standings.size)
+  claim result.refused.all(index => index < standings.size)
+  claim every index in result.accepted { index < standings.size and standings[index] is not none }
+  claim every index in result.refused { index < standings.size and standings[index] is none }
+  claim every index in 0..standings.size {
+    times_listed(result.accepted, result.refused, index) == 1
+  }
+
   claim every later in 0..result.accepted.size {
     every earlier in 0..later {
-      comes_before(scores, result.accepted[earlier], result.accepted[later])
+      comes_before(standings, result.accepted[earlier], result.accepted[later])
     }
   }
 
   claim is_ascending(result.refused)
 
   // The sort is stable, which leaves ties in the offers' order.
-  sorted = scores.sorted_indexes((a, b) => a > b)
+  sorted = standings.sorted_indexes((a, b) => is_better(a, b))
 
   var accepted = List<Size>(), refused = List<Size>()
+  accepted.reserve(sorted.size)
   for done, index in sorted {
-    invariant every earlier in refused {
-      scores[earlier] == refusal and sorted[..done].has(earlier)
+    invariant every earlier in accepted {
+      standings[earlier] is not none and sorted[..done].has(earlier)
     }
 
-    invariant every other in 0..scores.size {
+    invariant every later in 0..accepted.size {
+      every earlier in 0..later { comes_before(standings, accepted[earlier], accepted[later]) }
+    }
+
+    invariant every earlier in refused {
+      standings[earlier] is none and sorted[..done].has(earlier)
+    }
+
+    invariant every other in 0..standings.size {
       times_listed(accepted, refused, other) == if sorted[..done].has(other) { 1 } else { 0 }
     }
 
-    if scores[index] == refusal { refused.push(index) } else { accepted.push(index) }
+    if standings[index] is none { refused.push(index) } else { accepted.push(index) }
   }
 
   Order { accepted, refused }
+}
+
+fn is_better<Standing: Ordered>(a: Standing?, b: Standing?) -> Bool {
+  first = a else return false
+  second = b else return true
+  first > second
 }
 
 pub spec fn times_listed(accepted: [Size], refused: [Size], index: Int) -> Int {
   accepted.count(listed => listed == index) + refused.count(listed => listed == index)
 }
 
-pub spec fn comes_before<Score: Ordered>(scores: [Score], a: Int, b: Int) -> Bool {
-  0 <= a < scores.size
-    and 0 <= b < scores.size
-    and (scores[a] > scores[b] or (scores[a] == scores[b] and a < b))
+pub spec fn comes_before<Standing: Ordered>(standings: [Standing?], a: Int, b: Int) -> Bool {
+  0 <= a < standings.size
+    and 0 <= b < standings.size
+    and (is_better(standings[a], standings[b])
+      or (not is_better(standings[b], standings[a]) and a < b))
 }
 
 pub spec fn is_ascending(indexes: [Size]) -> Bool {

@@ -118,8 +118,8 @@ fn rank_judged(variants: [Variant], judgments: [Judgment]) -> VariantRanking {
   require variants.size == judgments.size
 
   places = type_places(variants)
-  scores = List.filled_by(judgments.size, index => judgments[index].score(places[index]))
-  positions = order.by_score(scores, refused_variant_score)
+  standings = List.filled_by(judgments.size, index => judgments[index].standing(places[index]))
+  positions = order.by_standing(standings)
   VariantRanking {
     accepted: positions.accepted.map(index => judgments[index].choice(variants[index], index)),
     refused: positions.refused.map(index => judgments[index].refusal(variants[index], index)),
@@ -155,15 +155,13 @@ fn Judgment.is_refusal(self) -> Bool {
   @media_type.is_refusal() or @language.is_refusal() or @coding.is_refusal()
 }
 
-// A greater tuple is better, so a later part can only break a tie.
-type VariantScore = (Int, Int, Int, Int, Int)
-
-const refused_variant_score: VariantScore = (refused_score, 0, 0, 0, 0)
-
-// No two types share a place, so language and coding only order the variants of one type.
-fn Judgment.score(self, type_place: Size) -> VariantScore {
-  if @is_refusal() { return refused_variant_score }
-  (@media_type.score, -type_place, @language.score, @language.tiebreak, @coding.score)
+fn Judgment.standing(self, type_place: Size) -> VariantStanding? {
+  VariantStanding {
+    type_weight: (try @media_type.standing).weight,
+    type_earliness: -type_place,
+    language: try @language.standing,
+    coding: try @coding.standing,
+  }
 }
 
 fn Judgment.choice(self, variant: Variant, variant_index: Size) -> VariantChoice {

@@ -1,84 +1,61 @@
+// Judges one offer by one header, which is its entries, or none if it's missing.
+
 part of mediatypes
 
-// An offer's standing in one header. A higher score is better, and zero is a refusal. There's room
-// between the weights for the offers that rank by something else.
-type Score = Int where 0 <= it < score_count
-
-const score_count = 2 * (weights.full + 1)
-const refused_score = 0
-
-// An offer that's accepted without an entry ranks below every weight.
-const lowest_score = 1
-
-// A fallback ranks above a variant with no language, and no other language is accepted beside it.
-// Nothing else has this score without an entry, so a Verdict needs no flag, which would slow every
-// ranking.
-const fallback_score = lowest_score + 2
-
-// What one header says of an offer, and the entry that decided it, if any.
+// What one header says of an offer.
 data Verdict<Entry> {
-  score: Score,
-  tiebreak: Size = 0,  // Between equal scores, a higher one is better.
-  preference: Entry? = none,
+  standing: Standing?,        // This is none for a refusal.
+  preference: Entry? = none,  // This is the deciding entry, if there is one.
 }
 
-fn Verdict.is_refusal(self) -> Bool { @score == refused_score }
+fn Verdict.is_refusal(self) -> Bool { @standing is none }
 
-// A greater tuple is better, and all refusals are equal.
-fn Verdict.full_score(self) -> (Int, Int) {
-  if @is_refusal() { (refused_score, 0) } else { (@score, @tiebreak) }
-}
-
-fn Verdict.is_fallback(self) -> Bool { @score == fallback_score and @preference is none }
+fn Verdict.is_fallback(self) -> Bool { @standing is some(standing) and standing.is_fallback }
 
 // Accepts an offer in the default language, if it was only refused because nothing matched. An
 // entry of weight zero still refuses it, since the client has said that it doesn't want it.
 fn Verdict.fall_back(edit self) {
-  if @is_refusal() and @preference is none { @score = fallback_score }
+  if @is_refusal() and @preference is none { @standing = Standing { is_fallback: true } }
 }
 
-fn score_of(weight: Weight) -> Score {
-  if weight == 0 { refused_score } else { 2 * weight + 1 }
+fn standing_of_match(weight: Weight) -> Standing? {
+  if weight == 0 { none } else { Standing { weight, is_match: true } }
 }
 
 fn judge_type(header: List<Preference>?, media_type: MediaType) -> Verdict<Preference> {
   claim identical(result.preference, type_entry(header, media_type))
-  claim (result.score > 0) == passes_type(header, media_type)
-  claim if result.score > 0 { result.score == 2 * type_standing(header, media_type) + 1 }
+  claim result.is_refusal() != passes_type(header, media_type)
+  claim if result.standing is some(standing) {
+    standing.weight == type_standing(header, media_type)
+  }
 
-  preferences = header else return Verdict { score: lowest_score }
-  index = find_deciding_entry(preferences, media_type) else return Verdict { score: refused_score }
-  Verdict { score: score_of(preferences[index].weight), preference: preferences[index] }
+  preferences = header else return Verdict { standing: Standing {} }
+  index = find_deciding_entry(preferences, media_type) else return Verdict { standing: none }
+  Verdict { standing: standing_of_match(preferences[index].weight), preference: preferences[index] }
 }
 
 fn judge_language(header: List<NamePreference>?, language: Language?) -> Verdict<NamePreference> {
-  spec standing = language_standing(header, language)
-
   claim identical(result.preference, language_entry(header, language))
-  claim (result.score > 0) == passes_language(header, language)
-  claim not result.is_fallback()
-  claim if result.score > 0 {
-    result.score == 2 * standing.0 + if standing.1 { 1 } else { 0 }
-      and result.tiebreak == standing.2
+  claim result.is_refusal() != passes_language(header, language)
+  claim if result.standing is some(standing) {
+    (weight, is_direct, stand_in_parts) = language_standing(header, language)
+    standing == Standing { weight, is_match: is_direct and weight > 0, stand_in_parts }
   }
 
-  preferences = header else return Verdict { score: lowest_score }
-  tag = language?.tag else return Verdict { score: lowest_score }
+  preferences = header else return Verdict { standing: Standing {} }
+  tag = language?.tag else return Verdict { standing: Standing {} }
 
   matched = find_longest_match(preferences, tag).map(index => preferences[index])
   is_open = if matched is some(entry) { entry.name is none and entry.weight > 0 } else { true }
   if is_open and find_stand_in(preferences, tag) is some(index) {
-    // This ranks after a match of the same weight, and above any lighter entry. A tag with more
-    // parts wins a tie, so that `zh-Hant-TW` gets `zh-Hant` before `zh`.
     stand_in = preferences[index]
     return Verdict {
-      score: 2 * stand_in.weight,
-      tiebreak: tag.count("-") + 1,
+      standing: Standing { weight: stand_in.weight, stand_in_parts: tag.count("-") + 1 },
       preference: stand_in,
     }
   }
 
-  Verdict { score: score_of(matched?.weight else 0), preference: matched }
+  Verdict { standing: standing_of_match(matched?.weight else 0), preference: matched }
 }
 
 // Returns the position of the longest entry that matches a tag, and the earliest if several do.
@@ -138,22 +115,20 @@ fn extends(tag: Str, prefix: Str) -> Bool {
 }
 
 fn judge_coding(header: List<NamePreference>?, coding: Coding) -> Verdict<NamePreference> {
-  spec standing = coding_standing(header, coding)
-
   claim identical(result.preference, coding_entry(header, coding))
-  claim (result.score > 0) == passes_coding(header, coding)
-  claim if result.score > 0 {
-    result.score == 2 * standing.0 + if standing.1 { 2 } else { 1 }
+  claim result.is_refusal() != passes_coding(header, coding)
+  claim if result.standing is some(standing) {
+    (weight, is_unasked_identity) = coding_standing(header, coding)
+    standing == Standing { weight, is_match: weight > 0, is_unasked_identity }
   }
 
-  preferences = header else return Verdict {
-    score: if coding.is_identity() { lowest_score + 1 } else { lowest_score },
-  }
+  preferences = header
+    else return Verdict { standing: Standing { is_unasked_identity: coding.is_identity() } }
 
   named = preferences.find_where(entry => entry.name is some(name) and name.value == coding.name)
   index = named
     else preferences.find_where(entry => entry.name is none)
-    else return Verdict { score: if coding.is_identity() { lowest_score } else { refused_score } }
+    else return Verdict { standing: if coding.is_identity() { Standing {} } else { none } }
 
-  Verdict { score: score_of(preferences[index].weight), preference: preferences[index] }
+  Verdict { standing: standing_of_match(preferences[index].weight), preference: preferences[index] }
 }
