@@ -39,25 +39,7 @@ fn parse_name_preferences(text: Str, kind: NameKind) -> List<NamePreference> fai
   claim if succeeds { spell_name_preferences(written, result) }
   claim if fails ParseError { offset, .. } { offset <= text.size }
 
-  var preferences = List<NamePreference>(), remaining = text
-  spec var done = List<List<u8>>()
-  loop {
-    invariant written == done + grammar.entries_of(remaining)
-    invariant spell_name_preferences(done, preferences)
-    invariant every entry in done { is_name_preference(entry, kind) }
-
-    (entry, rest) = entries.cut_first(remaining)
-    if not syntax.is_blank(entry) {
-      preference = parse_name_preference(entry, kind) catch error {
-        fail ParseError { ..error, offset: text.size - remaining.size + error.offset }
-      }
-
-      preferences.push(preference)
-      spec done += [entry.bytes]
-    }
-
-    remaining = rest else return preferences
-  }
+  parse_list(text, entry => parse_name_preference(entry, kind))
 }
 
 fn parse_name_preference(text: Str, kind: NameKind) -> NamePreference {

@@ -30,25 +30,7 @@ pub fn parse_preferences(text: Str) -> List<Preference> fails ParseError {
   claim if succeeds { spell_preferences(written, result) }
   claim if fails ParseError { offset, .. } { offset <= text.size }
 
-  var preferences = List<Preference>(), remaining = text
-  spec var done = List<List<u8>>()
-  loop {
-    invariant written == done + grammar.entries_of(remaining)
-    invariant spell_preferences(done, preferences)
-    invariant every entry in done { is_preference(entry) }
-
-    (entry, rest) = entries.cut_first(remaining)
-    if not syntax.is_blank(entry) {
-      preference = parse_preference(entry) catch error {
-        fail ParseError { ..error, offset: text.size - remaining.size + error.offset }
-      }
-
-      preferences.push(preference)
-      spec done += [entry.bytes]
-    }
-
-    remaining = rest else return preferences
-  }
+  parse_list(text, entry => parse_preference(entry))
 }
 
 fn parse_preference(text: Str) -> Preference {
