@@ -6,7 +6,8 @@ pub module
 
 part src/media_type, src/list, src/preference, src/matching, src/ranking
 part src/variant, src/name_preference, src/headers
-part src/standing, src/verdict, src/name_ranking, src/type_places, src/variant_ranking, src/vary
+part src/standing, src/verdict, src/default_language, src/name_ranking
+part src/type_places, src/variant_ranking, src/vary
 part src/header_rules, src/variant_rules
 
 import ./src/entries

@@ -48,11 +48,14 @@ pub fn negotiate_languages(
 
   header = parse_name_header(lines, :language)
   var verdicts = offers.map(offer => judge_language(header, offer))
-  if default_language is some(language) and verdicts.all(verdict => verdict.is_refusal()) {
-    for index, offer in offers {
-      if offer == language { verdicts[index].fall_back() }
-    }
-  }
+  let_default_step_in(
+    default_language,
+    offers,
+    edit verdicts,
+    offer => offer.tag,
+    verdict => verdict.is_refusal(),
+    (edit verdict) => verdict.fall_back(),
+  )
 
   rank_names(offers, verdicts)
 }

@@ -102,14 +102,14 @@ pub fn rank_variants(
     judgments[index].is_refusal() != passes(headers, variant)
   }
 
-  prove accepts_a_language(variants, judgments)
-    == any variant in variants { variant.language is not none and passes(headers, variant) }
-
-  if default_language is some(language) and not accepts_a_language(variants, judgments) {
-    for index, variant in variants {
-      if variant.language == language { judgments[index].language.fall_back() }
-    }
-  }
+  let_default_step_in(
+    default_language,
+    variants,
+    edit judgments,
+    variant => variant.language?.tag,
+    judgment => judgment.is_refusal(),
+    (edit judgment) => judgment.language.fall_back(),
+  )
 
   rank_judged(variants, judgments)
 }
@@ -139,16 +139,6 @@ fn judge_variant(headers: ParsedHeaders, variant: Variant) -> Judgment {
     language: judge_language(headers.accept_language, variant.language),
     coding: judge_coding(headers.accept_encoding, variant.coding),
   }
-}
-
-fn accepts_a_language(variants: [Variant], judgments: [Judgment]) -> Bool {
-  require variants.size == judgments.size
-
-  for index, variant in variants {
-    if variant.language is not none and not judgments[index].is_refusal() { return true }
-  }
-
-  false
 }
 
 fn Judgment.is_refusal(self) -> Bool {
