@@ -4,12 +4,12 @@
 import ./mediatypes {
   MediaType, Preference, covers, decides, is_preference, negotiate, parse_preferences, rank,
   spells_preference, Headers, ParsedHeaders, Variant, negotiate_variants, passes, rank_variants,
-  vary, vary_naming, standing_of, type_entry, times_ranked, NamePreference, deciding_index,
-  Language, active_default_for, is_sendable, is_longest_match, longest_match, passes_type,
-  passes_coding, covers_tag, negotiate_languages, type_standing, place_of, can_stand_in, continues,
-  part_count,
+  vary, vary_naming, standing_of, type_entry, NamePreference, deciding_index, Language,
+  active_default_for, is_sendable, is_longest_match, longest_match, passes_type, passes_coding,
+  covers_tag, negotiate_languages, type_standing, place_of, can_stand_in, continues, part_count,
 }
 import ./src/grammar
+import ./src/order
 import ./src/weights
 
 // The chosen format is one of the offers, and the client asked for it with a weight above zero.
@@ -416,7 +416,11 @@ proof fn variant_is_listed(
   claim (any choice in ranking.accepted { choice.variant_index == index })
     or any refusal in ranking.refused { refusal.variant_index == index }
 
-  prove times_ranked(ranking, index) == 1
+  prove order.times_listed(
+    ranking.accepted.map(choice => choice.variant_index),
+    ranking.refused.map(refusal => refusal.variant_index),
+    index,
+  ) == 1
 }
 
 spec fn names(entry: Preference, offer: MediaType) -> Bool {

@@ -88,7 +88,7 @@ fn rank_names<Offer: Copy + Owned>(
 
   spec standings = verdicts.map(verdict => verdict.standing)
 
-  claim lists_each_once(result, offers.size)
+  claim result.lists_each_once(offers.size)
   claim every outcome in result.accepted + result.refused {
     outcome.offer_index < offers.size
       and identical(outcome.offer, offers[outcome.offer_index])
@@ -138,7 +138,7 @@ pub spec fn is_right_ranking<Offer: Copy + Owned, Merit: Exact + Ordered>(
   standing: fn(Offer) -> Merit,
   is_fallback: fn(Offer) -> Bool,
 ) -> Bool {
-  lists_each_once(ranking, offers.size)
+  ranking.lists_each_once(offers.size)
     and (every outcome in ranking.accepted + ranking.refused {
       outcome.offer_index < offers.size
         and identical(outcome.offer, offers[outcome.offer_index])
@@ -156,16 +156,10 @@ pub spec fn is_right_ranking<Offer: Copy + Owned, Merit: Exact + Ordered>(
     }
 }
 
-// Whether each position is in just one of the lists, and the refused ones are in order.
-pub spec fn lists_each_once<Offer: Copy + Owned>(ranking: NameRanking<Offer>, size: Int) -> Bool {
-  (every index in 0..size {
-    ranking.accepted.count(outcome => outcome.offer_index == index)
-        + ranking.refused.count(outcome => outcome.offer_index == index)
-      == 1
-  })
-    and every later in 0..ranking.refused.size {
-      every earlier in 0..later {
-        ranking.refused[earlier].offer_index < ranking.refused[later].offer_index
-      }
-    }
+pub spec fn NameRanking.lists_each_once<Offer: Copy + Owned>(self, size: Int) -> Bool {
+  order.lists_each_once(
+    @accepted.map(outcome => outcome.offer_index),
+    @refused.map(outcome => outcome.offer_index),
+    size,
+  )
 }

@@ -11,17 +11,13 @@ pub fn by_standing<Standing: Ordered>(standings: [Standing?]) -> Order {
   claim result.refused.all(index => index < standings.size)
   claim every index in result.accepted { index < standings.size and standings[index] is not none }
   claim every index in result.refused { index < standings.size and standings[index] is none }
-  claim every index in 0..standings.size {
-    times_listed(result.accepted, result.refused, index) == 1
-  }
+  claim lists_each_once(result.accepted, result.refused, standings.size)
 
   claim every later in 0..result.accepted.size {
     every earlier in 0..later {
       comes_before(standings, result.accepted[earlier], result.accepted[later])
     }
   }
-
-  claim is_ascending(result.refused)
 
   // The sort is stable, which leaves ties in the offers' order.
   sorted = standings.sorted_indexes((a, b) => is_better(a, b))
@@ -57,7 +53,16 @@ fn is_better<Standing: Ordered>(a: Standing?, b: Standing?) -> Bool {
   first > second
 }
 
-pub spec fn times_listed(accepted: [Size], refused: [Size], index: Int) -> Int {
+// Whether each position below `size` is listed just once, and the refused ones are in order. Every
+// kind of ranking claims this of its offers' positions.
+pub spec fn lists_each_once(accepted: [Int], refused: [Int], size: Int) -> Bool {
+  (every index in 0..size { times_listed(accepted, refused, index) == 1 })
+    and every later in 0..refused.size {
+      every earlier in 0..later { refused[earlier] < refused[later] }
+    }
+}
+
+pub spec fn times_listed(accepted: [Int], refused: [Int], index: Int) -> Int {
   accepted.count(listed => listed == index) + refused.count(listed => listed == index)
 }
 
@@ -66,10 +71,4 @@ pub spec fn comes_before<Standing: Ordered>(standings: [Standing?], a: Int, b: I
     and 0 <= b < standings.size
     and (is_better(standings[a], standings[b])
       or (not is_better(standings[b], standings[a]) and a < b))
-}
-
-pub spec fn is_ascending(indexes: [Size]) -> Bool {
-  every later in 0..indexes.size {
-    every earlier in 0..later { indexes[earlier] < indexes[later] }
-  }
 }

@@ -44,14 +44,12 @@ pub fn negotiate(preferences: Str, offers: [MediaType]) -> Ranking fails ParseEr
 pub fn rank(preferences: [Preference], offers: [MediaType]) -> Ranking {
   claim every choice in result.accepted { is_right_choice(choice, preferences, offers) }
   claim every refusal in result.refused { is_right_refusal(refusal, preferences, offers) }
-  claim every index in 0..offers.size { times_listed(result.accepted, result.refused, index) == 1 }
+  claim result.lists_each_once(offers.size)
   claim every later in 0..result.accepted.size {
     every earlier in 0..later {
       ranks_above(result.accepted[earlier], result.accepted[later])
     }
   }
-
-  claim in_offer_order(result.refused)
 
   var accepted = List<Choice>(), refused = List<Refusal>()
   for offer_index, offer in offers {
@@ -64,7 +62,11 @@ pub fn rank(preferences: [Preference], offers: [MediaType]) -> Ranking {
     }
 
     invariant every index in 0..offers.size {
-      times_listed(accepted, refused, index) == if index < offer_index { 1 } else { 0 }
+      order.times_listed(
+        accepted.map(choice => choice.offer_index),
+        refused.map(refusal => refusal.offer_index),
+        index,
+      ) == if index < offer_index { 1 } else { 0 }
     }
 
     invariant every later in 0..accepted.size {
@@ -116,18 +118,15 @@ pub spec fn is_right_refusal(
     }
 }
 
-pub spec fn times_listed(accepted: [Choice], refused: [Refusal], index: Int) -> Int {
-  accepted.count(choice => choice.offer_index == index)
-    + refused.count(refusal => refusal.offer_index == index)
+pub spec fn Ranking.lists_each_once(self, size: Int) -> Bool {
+  order.lists_each_once(
+    @accepted.map(choice => choice.offer_index),
+    @refused.map(refusal => refusal.offer_index),
+    size,
+  )
 }
 
 pub spec fn ranks_above(a: Choice, b: Choice) -> Bool {
   a.preference.weight > b.preference.weight
     or (a.preference.weight == b.preference.weight and a.offer_index < b.offer_index)
-}
-
-pub spec fn in_offer_order(refused: [Refusal]) -> Bool {
-  every later in 0..refused.size {
-    every earlier in 0..later { refused[earlier].offer_index < refused[later].offer_index }
-  }
 }

@@ -69,7 +69,7 @@ pub fn rank_variants(
     is_right_variant_refusal(refusal, headers, variants, active_default)
   }
 
-  claim every index in 0..variants.size { times_ranked(result, index) == 1 }
+  claim result.lists_each_once(variants.size)
 
   claim every later in 0..result.accepted.size {
     every earlier in 0..later {
@@ -80,12 +80,6 @@ pub fn rank_variants(
         result.accepted[later],
         active_default,
       )
-    }
-  }
-
-  claim every later in 0..result.refused.size {
-    every earlier in 0..later {
-      result.refused[earlier].variant_index < result.refused[later].variant_index
     }
   }
 

@@ -67,9 +67,12 @@ pub spec fn variant_ranks_above(
   first > second or (first == second and a.variant_index < b.variant_index)
 }
 
-pub spec fn times_ranked(ranking: VariantRanking, index: Int) -> Int {
-  ranking.accepted.count(choice => choice.variant_index == index)
-    + ranking.refused.count(refusal => refusal.variant_index == index)
+pub spec fn VariantRanking.lists_each_once(self, size: Int) -> Bool {
+  order.lists_each_once(
+    @accepted.map(choice => choice.variant_index),
+    @refused.map(refusal => refusal.variant_index),
+    size,
+  )
 }
 
 pub spec fn is_right_variant_choice(
