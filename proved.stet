@@ -302,6 +302,13 @@ pub proof fn vary_names_enough(
     equal_types_are_alike(b.accept, variants[one].media_type, variants[other].media_type)
   }
 
+  spec a_default = active_default_for(a, variants, default_language)
+  spec b_default = active_default_for(b, variants, default_language)
+  prove is_sendable(a, variants[one], a_default) and is_sendable(b, variants[other], b_default)
+  prove passes_type(a.accept, variants[other].media_type)
+    and passes_type(b.accept, variants[one].media_type)
+  prove passes_coding(a.accept_encoding, variants[other].coding)
+    and passes_coding(b.accept_encoding, variants[one].coding)
   a_passing_variant_gets_an_answer(a, variants, default_language, other)
   a_passing_variant_gets_an_answer(b, variants, default_language, one)
 }
@@ -401,6 +408,12 @@ proof fn is_listed(preferences: [Preference], offers: [MediaType], index: Size) 
 
   claim (any choice in ranking.accepted { choice.offer_index == index })
     or any refusal in ranking.refused { refusal.offer_index == index }
+
+  prove order.times_listed(
+    ranking.accepted.map(choice => choice.offer_index),
+    ranking.refused.map(refusal => refusal.offer_index),
+    index,
+  ) == 1
 }
 
 proof fn variant_is_listed(

@@ -48,16 +48,30 @@ pub fn negotiate_languages(
 
   header = parse_name_header(lines, :language)
   var verdicts = offers.map(offer => judge_language(header, offer))
+  spec before = verdicts
+  prove every index, offer in offers {
+    verdicts[index].is_refusal() != passes_language(header, offer)
+  }
+
   let_default_step_in(
     default_language,
     offers,
     edit verdicts,
     offer => offer.tag,
     verdict => verdict.is_refusal(),
-    (edit verdict) => verdict.fall_back(),
+    (edit verdict) => fall_back(edit verdict),
   )
 
-  rank_names(offers, verdicts)
+  spec is_served = any offer in offers { passes_language(header, offer) }
+  spec stepped_in = if is_served { none } else { default_language }
+  prove if stepped_in is none { identical(verdicts, before) }
+  prove every index, offer in offers {
+    is_fallback(verdicts[index]) == falls_back(header, offer, stepped_in)
+      and verdicts[index].is_refusal()
+        != (passes_language(header, offer) or is_fallback(verdicts[index]))
+  }
+
+  rank_names(offers, verdicts, verdict => is_fallback(verdict))
 }
 
 // Ranks codings alone, by the lines of Accept-Encoding. Pass no lines if the header is missing.
@@ -77,12 +91,14 @@ pub fn negotiate_codings(lines: [Text], offers: [Coding]) -> NameRanking<Coding>
   }
 
   header = parse_name_header(lines, :coding)
-  rank_names(offers, offers.map(offer => judge_coding(header, offer)))
+  rank_names(offers, offers.map(offer => judge_coding(header, offer)), _ => false)
 }
 
-fn rank_names<Offer: Copy + Owned>(
+// Only a language can be a fallback, so the caller says which verdicts get that mark.
+fn rank_names<Offer: Copy + Owned, Standing: Plain + Ordered>(
   offers: [Offer],
-  verdicts: [Verdict<NamePreference>],
+  verdicts: [Verdict<NamePreference, Standing>],
+  is_marked: pure fn(Verdict<NamePreference, Standing>) -> Bool,
 ) -> NameRanking<Offer> {
   require offers.size == verdicts.size
 
@@ -93,7 +109,7 @@ fn rank_names<Offer: Copy + Owned>(
     outcome.offer_index < offers.size
       and identical(outcome.offer, offers[outcome.offer_index])
       and identical(outcome.preference, verdicts[outcome.offer_index].preference)
-      and outcome.is_fallback == verdicts[outcome.offer_index].is_fallback()
+      and outcome.is_fallback == is_marked(verdicts[outcome.offer_index])
   }
 
   claim every outcome in result.accepted { not verdicts[outcome.offer_index].is_refusal() }
@@ -109,15 +125,16 @@ fn rank_names<Offer: Copy + Owned>(
   }
 
   positions = order.by_standing(verdicts.map(verdict => verdict.standing))
-  accepted = positions.accepted.map(index => outcome_at(index, offers, verdicts))
-  refused = positions.refused.map(index => outcome_at(index, offers, verdicts))
+  accepted = positions.accepted.map(index => outcome_at(index, offers, verdicts, is_marked))
+  refused = positions.refused.map(index => outcome_at(index, offers, verdicts, is_marked))
   NameRanking { accepted, refused }
 }
 
-fn outcome_at<Offer: Copy + Owned>(
+fn outcome_at<Offer: Copy + Owned, Standing>(
   index: Size,
   offers: [Offer],
-  verdicts: [Verdict<NamePreference>],
+  verdicts: [Verdict<NamePreference, Standing>],
+  is_marked: pure fn(Verdict<NamePreference, Standing>) -> Bool,
 ) -> NameOutcome<Offer> {
   require index < offers.size and index < verdicts.size
 
@@ -125,17 +142,17 @@ fn outcome_at<Offer: Copy + Owned>(
     offer: offers[index],
     offer_index: index,
     preference: verdicts[index].preference,
-    is_fallback: verdicts[index].is_fallback(),
+    is_fallback: is_marked(verdicts[index]),
   }
 }
 
 // Whether each offer is listed once, in the right list and place, with its deciding entry and mark.
-pub spec fn is_right_ranking<Offer: Copy + Owned, Merit: Exact + Ordered>(
+pub spec fn is_right_ranking<Offer: Copy + Owned, Standing: Exact + Ordered>(
   ranking: NameRanking<Offer>,
   offers: [Offer],
   entry_for: fn(Offer) -> NamePreference?,
   is_acceptable: fn(Offer) -> Bool,
-  standing: fn(Offer) -> Merit,
+  standing: fn(Offer) -> Standing,
   is_fallback: fn(Offer) -> Bool,
 ) -> Bool {
   ranking.lists_each_once(offers.size)

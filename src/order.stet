@@ -69,6 +69,7 @@ pub spec fn times_listed(accepted: [Int], refused: [Int], index: Int) -> Int {
 pub spec fn comes_before<Standing: Ordered>(standings: [Standing?], a: Int, b: Int) -> Bool {
   0 <= a < standings.size
     and 0 <= b < standings.size
-    and (is_better(standings[a], standings[b])
-      or (not is_better(standings[b], standings[a]) and a < b))
+    and standings[a] is some(first)
+    and standings[b] is some(second)
+    and (first > second or (first == second and a < b))
 }

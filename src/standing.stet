@@ -4,8 +4,8 @@
 
 part of mediatypes
 
-// How well an accepted offer does in one header.
-data Standing {
+// How well an accepted offer does in Accept-Language. In Accept, its standing is just a weight.
+data LanguageStanding {
   // This is the deciding entry's. It's zero if there's no entry, so any entry beats having none.
   weight: Weight = 0,
 
@@ -17,12 +17,19 @@ data Standing {
 
   // A fallback beats a variant with no language.
   is_fallback: Bool = false,
+}
+
+LanguageStanding is Ordered
+
+// How well an accepted offer does in Accept-Encoding.
+data CodingStanding {
+  weight: Weight = 0,  // As for a language, this is zero if there's no entry.
 
   // If Accept-Encoding is missing, `identity` beats the other codings.
   is_unasked_identity: Bool = false,
 }
 
-Standing is Ordered
+CodingStanding is Ordered
 
 // How well an accepted variant does in all three headers.
 data VariantStanding {
@@ -32,8 +39,8 @@ data VariantStanding {
   // language and coding only order the variants of one type.
   type_earliness: Int,
 
-  language: Standing,
-  coding: Standing,
+  language: LanguageStanding,
+  coding: CodingStanding,
 }
 
 VariantStanding is Ordered

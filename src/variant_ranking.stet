@@ -96,14 +96,22 @@ pub fn rank_variants(
     judgments[index].is_refusal() != passes(headers, variant)
   }
 
+  spec before = judgments
   let_default_step_in(
     default_language,
     variants,
     edit judgments,
     variant => variant.language?.tag,
     judgment => judgment.is_refusal(),
-    (edit judgment) => judgment.language.fall_back(),
+    (edit judgment) => fall_back(edit judgment.language),
   )
+
+  prove if active_default is none { identical(judgments, before) }
+  prove every index, variant in variants {
+    judgments[index].is_refusal() != is_sendable(headers, variant, active_default)
+      and is_fallback(judgments[index].language)
+        == falls_back(headers.accept_language, variant.language, active_default)
+  }
 
   rank_judged(variants, judgments)
 }
@@ -121,13 +129,11 @@ fn rank_judged(variants: [Variant], judgments: [Judgment]) -> VariantRanking {
 }
 
 // What each header says of one variant.
-data Judgment {
-  media_type: Verdict<Preference>,
-  language: Verdict<NamePreference>,
-  coding: Verdict<NamePreference>,
-}
+data Judgment { media_type: TypeVerdict, language: LanguageVerdict, coding: CodingVerdict }
 
 fn judge_variant(headers: ParsedHeaders, variant: Variant) -> Judgment {
+  from headers
+
   Judgment {
     media_type: judge_type(headers.accept, variant.media_type),
     language: judge_language(headers.accept_language, variant.language),
@@ -141,7 +147,7 @@ fn Judgment.is_refusal(self) -> Bool {
 
 fn Judgment.standing(self, type_place: Size) -> VariantStanding? {
   VariantStanding {
-    type_weight: (try @media_type.standing).weight,
+    type_weight: try @media_type.standing,
     type_earliness: -type_place,
     language: try @language.standing,
     coding: try @coding.standing,
@@ -155,7 +161,7 @@ fn Judgment.choice(self, variant: Variant, variant_index: Size) -> VariantChoice
     type_preference: @media_type.preference,
     language_preference: @language.preference,
     coding_preference: @coding.preference,
-    is_fallback: @language.is_fallback(),
+    is_fallback: is_fallback(@language),
   }
 }
 

@@ -2,60 +2,74 @@
 
 part of mediatypes
 
-// What one header says of an offer.
-data Verdict<Entry> {
-  standing: Standing?,        // This is none for a refusal.
-  preference: Entry? = none,  // This is the deciding entry, if there is one.
+// What one header says of an offer. It borrows the entry, so that only a ranking has to copy it.
+data Verdict<Entry, Standing> {
+  standing: Standing?,             // This is none for a refusal.
+  preference: read Entry? = none,  // This is the deciding entry, if there is one.
 }
+
+type TypeVerdict = Verdict<Preference, Weight>
+type LanguageVerdict = Verdict<NamePreference, LanguageStanding>
+type CodingVerdict = Verdict<NamePreference, CodingStanding>
 
 fn Verdict.is_refusal(self) -> Bool { @standing is none }
 
-fn Verdict.is_fallback(self) -> Bool { @standing is some(standing) and standing.is_fallback }
+fn is_fallback(verdict: LanguageVerdict) -> Bool { verdict.standing?.is_fallback else false }
 
 // Accepts an offer in the default language, if it was only refused because nothing matched. An
 // entry of weight zero still refuses it, since the client has said that it doesn't want it.
-fn Verdict.fall_back(edit self) {
-  if @is_refusal() and @preference is none { @standing = Standing { is_fallback: true } }
+fn fall_back(edit verdict: LanguageVerdict) {
+  if verdict.is_refusal() and verdict.preference is none {
+    verdict.standing = LanguageStanding { is_fallback: true }
+  }
 }
 
-fn standing_of_match(weight: Weight) -> Standing? {
-  if weight == 0 { none } else { Standing { weight, is_match: true } }
-}
+fn judge_type(header: List<Preference>?, media_type: MediaType) -> TypeVerdict {
+  from header
 
-fn judge_type(header: List<Preference>?, media_type: MediaType) -> Verdict<Preference> {
   claim identical(result.preference, type_entry(header, media_type))
   claim result.is_refusal() != passes_type(header, media_type)
-  claim if result.standing is some(standing) {
-    standing.weight == type_standing(header, media_type)
-  }
+  claim if result.standing is some(weight) { weight == type_standing(header, media_type) }
 
-  preferences = header else return Verdict { standing: Standing {} }
+  preferences = header else return Verdict { standing: 0 }
   index = find_deciding_entry(preferences, media_type) else return Verdict { standing: none }
-  Verdict { standing: standing_of_match(preferences[index].weight), preference: preferences[index] }
+  preference = preferences[index]
+  Verdict { standing: if preference.weight > 0 { preference.weight } else { none }, preference }
 }
 
-fn judge_language(header: List<NamePreference>?, language: Language?) -> Verdict<NamePreference> {
+fn judge_language(header: List<NamePreference>?, language: Language?) -> LanguageVerdict {
+  from header
+
   claim identical(result.preference, language_entry(header, language))
   claim result.is_refusal() != passes_language(header, language)
   claim if result.standing is some(standing) {
     (weight, is_direct, stand_in_parts) = language_standing(header, language)
-    standing == Standing { weight, is_match: is_direct and weight > 0, stand_in_parts }
+    standing == LanguageStanding { weight, is_match: is_direct and weight > 0, stand_in_parts }
   }
 
-  preferences = header else return Verdict { standing: Standing {} }
-  tag = language?.tag else return Verdict { standing: Standing {} }
+  preferences = header else return Verdict { standing: LanguageStanding {} }
+  tag = language?.tag else return Verdict { standing: LanguageStanding {} }
 
-  matched = find_longest_match(preferences, tag).map(index => preferences[index])
+  matched: read NamePreference? = if find_longest_match(preferences, tag) is some(index) {
+    preferences[index]
+  } else {
+    none
+  }
+
   is_open = if matched is some(entry) { entry.name is none and entry.weight > 0 } else { true }
   if is_open and find_stand_in(preferences, tag) is some(index) {
     stand_in = preferences[index]
     return Verdict {
-      standing: Standing { weight: stand_in.weight, stand_in_parts: tag.count("-") + 1 },
+      standing: LanguageStanding { weight: stand_in.weight, stand_in_parts: tag.count("-") + 1 },
       preference: stand_in,
     }
   }
 
-  Verdict { standing: standing_of_match(matched?.weight else 0), preference: matched }
+  weight = matched?.weight else 0
+  Verdict {
+    standing: if weight > 0 { LanguageStanding { weight, is_match: true } } else { none },
+    preference: matched,
+  }
 }
 
 // Returns the position of the longest entry that matches a tag, and the earliest if several do.
@@ -114,21 +128,26 @@ fn extends(tag: Str, prefix: Str) -> Bool {
   tag.get(prefix.size) == '-' and tag.starts_with(prefix)
 }
 
-fn judge_coding(header: List<NamePreference>?, coding: Coding) -> Verdict<NamePreference> {
+fn judge_coding(header: List<NamePreference>?, coding: Coding) -> CodingVerdict {
+  from header
+
   claim identical(result.preference, coding_entry(header, coding))
   claim result.is_refusal() != passes_coding(header, coding)
   claim if result.standing is some(standing) {
-    (weight, is_unasked_identity) = coding_standing(header, coding)
-    standing == Standing { weight, is_match: weight > 0, is_unasked_identity }
+    (standing.weight, standing.is_unasked_identity) == coding_standing(header, coding)
   }
 
   preferences = header
-    else return Verdict { standing: Standing { is_unasked_identity: coding.is_identity() } }
+    else return Verdict { standing: CodingStanding { is_unasked_identity: coding.is_identity() } }
 
   named = preferences.find_where(entry => entry.name is some(name) and name.value == coding.name)
   index = named
     else preferences.find_where(entry => entry.name is none)
-    else return Verdict { standing: if coding.is_identity() { Standing {} } else { none } }
+    else return Verdict { standing: if coding.is_identity() { CodingStanding {} } else { none } }
 
-  Verdict { standing: standing_of_match(preferences[index].weight), preference: preferences[index] }
+  weight = preferences[index].weight
+  Verdict {
+    standing: if weight > 0 { CodingStanding { weight } } else { none },
+    preference: preferences[index],
+  }
 }
