@@ -20,8 +20,9 @@ import ./src/weights
 // The text comes from clients, so none of it may crash the program.
 //
 // A caller that says this too has to prove each guard again, and can only use a `require` or a
-// short claim that needs no spec. So bounds are claimed on lines of their own, even where a longer
-// claim implies them. test/caller.sh checks that they're enough.
+// short claim. So bounds are claimed on lines of their own, under a comment that begins "For a
+// caller's release". Keep those even where a longer claim implies them, since `stet prove` won't
+// miss them. Only test/caller.sh checks that they're enough.
 must not panic
 
 // A weight in exact thousandths, so `q=0.5` is 500. Zero means "not acceptable".

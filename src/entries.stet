@@ -3,7 +3,9 @@
 // Splits a list at its first comma that's outside quotes, and returns the entry before that comma
 // and the list after it. If there's no such comma, the entry is the whole text.
 pub fn cut_first(list: Str) -> (Str, Str?) {
+  // For a caller's release: neither piece is longer than the list, and the rest is shorter.
   claim result.0.size <= list.size and if result.1 is some(rest) { rest.size < list.size }
+
   claim match result {
     (entry, some(rest)) => {
       list.bytes == entry.bytes + [','] + rest.bytes and is_separator(list, entry.size)
@@ -11,7 +13,6 @@ pub fn cut_first(list: Str) -> (Str, Str?) {
     (entry, none) => entry == list
   }
 
-  claim every at in 0..result.0.size { not is_separator(list, at) }
   claim result.0.size == first_end(list)
 
   var is_quoted = false, is_escaped = false

@@ -20,7 +20,9 @@ pub fn Preference.matches(self, offer: MediaType) -> Bool {
 // Returns the position of the entry that gives an offer its weight, or none if no entry matches.
 // That's the most specific match, and the earliest of those that are equally specific.
 fn find_deciding_entry(preferences: [Preference], offer: MediaType) -> Size? {
+  // For a caller's release: the position is in the list.
   claim if result is some(index) { index < preferences.size }
+
   claim match result {
     some(index) => decides(preferences, index, offer)
     none => is_unmatched(preferences, offer)

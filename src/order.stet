@@ -7,10 +7,12 @@ pub data Order {
 }
 
 pub fn by_standing<Standing: Ordered>(standings: [Standing?]) -> Order {
+  // For a caller's release: each position is in the list.
   claim result.accepted.all(index => index < standings.size)
   claim result.refused.all(index => index < standings.size)
-  claim every index in result.accepted { index < standings.size and standings[index] is not none }
-  claim every index in result.refused { index < standings.size and standings[index] is none }
+
+  claim every index in result.accepted { standings[index] is not none }
+  claim every index in result.refused { standings[index] is none }
   claim lists_each_once(result.accepted, result.refused, standings.size)
 
   claim every later in 0..result.accepted.size {

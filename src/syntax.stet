@@ -66,6 +66,7 @@ pub fn parse_item(text: Str) -> Item {
       and grammar.has_weight(written.parameters, result.weight)
   }
 
+  // For a caller's release: each offset is within the text.
   claim if succeeds { result.offset <= text.size }
   claim if fails ParseError { offset: at, .. } { at <= text.size }
 
@@ -92,6 +93,8 @@ fn read_parameters(edit scanner: Scanner, edit item: Item) {
 
   claim succeeds == (written succeeds and grammar.is_consistent(written))
   claim if succeeds { holds(item, written) and has_same_name(item, old item) }
+
+  // For a caller's release: an error's offset is within the text.
   claim scanner.text.size == old scanner.text.size
   claim if fails ParseError { offset, .. } { offset <= scanner.text.size }
 
@@ -144,6 +147,7 @@ fn read_parameter(edit scanner: Scanner, edit item: Item) {
     is_at(scanner, text, written.end) and is_added(old item, written, item)
   }
 
+  // For a caller's release: an error's offset is within the text.
   claim scanner.text.size == old scanner.text.size
   claim if fails ParseError { offset, .. } { offset <= scanner.text.size }
 
@@ -181,6 +185,7 @@ fn read_value(edit scanner: Scanner) -> Text {
     result.bytes == written.bytes and is_at(scanner, text, written.end)
   }
 
+  // For a caller's release: an error's offset is within the text.
   claim scanner.text.size == old scanner.text.size
   claim if fails ParseError { offset: at, .. } { at <= scanner.text.size }
 
@@ -226,6 +231,7 @@ fn read_token(edit scanner: Scanner, if_missing: Problem) -> Str {
       and result.bytes == text[start..scanner.offset()]
   }
 
+  // For a caller's release: an error's offset is within the text.
   claim scanner.text.size == old scanner.text.size
   claim if fails ParseError { offset, .. } { offset <= scanner.text.size }
 
@@ -239,6 +245,7 @@ fn is_control(character: Char) -> Bool {
 }
 
 fn error_here(scanner: Scanner, problem: Problem) -> ParseError {
+  // For a caller's release: an error's offset is within the text.
   claim result.offset <= scanner.text.size
 
   ParseError { problem, offset: scanner.offset() }

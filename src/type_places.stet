@@ -2,7 +2,9 @@ part of mediatypes
 
 // Returns the place of each variant's type, which is the position of the first variant that has it.
 fn type_places(variants: [Variant]) -> List<Size> {
+  // For a caller's release: each variant has a place.
   claim result.size == variants.size
+
   claim every index, variant in variants { result[index] == place_of(variants, variant.media_type) }
 
   // A search from the start would be too slow for many variants of different types.

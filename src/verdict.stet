@@ -74,8 +74,9 @@ fn judge_language(header: List<NamePreference>?, language: Language?) -> Languag
 
 // Returns the position of the longest entry that matches a tag, and the earliest if several do.
 fn find_longest_match(preferences: [NamePreference], tag: Str) -> Size? {
+  // For a caller's release: the position is in the list.
   claim if result is some(index) { index < preferences.size }
-  claim result == longest_match(preferences, tag)
+
   claim match result {
     some(index) => is_longest_match(preferences, index, tag)
     none => every entry in preferences { not covers_tag(entry, tag) }
@@ -102,7 +103,9 @@ fn find_longest_match(preferences: [NamePreference], tag: Str) -> Size? {
 // Returns the position of the heaviest entry that can stand in for a tag, as `en-GB` can for `en`,
 // and the earliest if several can.
 fn find_stand_in(preferences: [NamePreference], tag: Str) -> Size? {
+  // For a caller's release: the position is in the list.
   claim if result is some(index) { index < preferences.size }
+
   claim result == best_stand_in(preferences, tag)
 
   var best: Size? = none, best_weight = 0

@@ -13,8 +13,6 @@ pub fn parse(text: [u8]) -> Weight? {
     none => every weight in 0..=1000 { not spells(text, weight) }
   }
 
-  claim result == spelled_by(text)
-
   (whole, after_point) = text.cut('.')
   fraction = after_point else ""
   if whole.is_empty() and fraction.is_empty() { return none }
