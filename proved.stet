@@ -1,16 +1,75 @@
-// What a client can rely on, said without the rules for specificity. This file is only here for
+// The laws that a client can rely on, by subject. Each is proved from the claims in src/, and most
+// say what harm can't happen, without repeating how the package decides. This file is only here for
 // its proofs, and the package's users can't import it.
+//
+// These are the rules in NOTES.md, and what proves each. A name in backticks is a function in src/,
+// whose own claims give the exact rule. The others are laws below.
+//
+//  1. Exact weights: `weights.parse`, `parse_preferences`, `Headers.parse` and
+//     the_weight_is_what_was_written.
+//  2. Quoted commas: `entries.cut_first`, `entries.quoted_comma_never_splits`, `Headers.parse` and
+//     an_entry_is_never_split.
+//  3. No crash or hang: `must not panic` in mediatypes.stet, and `claim terminates` on the parsers
+//     and the `negotiate` calls. How long they take is only tested, by test/large.stet.
+//  4. A zero is never sent: only_what_was_asked_for, a_zero_is_never_sent and the three laws that
+//     end in stays_refused. An offer that passes gets an answer: a_wanted_offer_gets_an_answer and
+//     a_passing_variant_gets_an_answer.
+//  5. The deciding entry: `find_deciding_entry`, `rank` and `rank_variants`.
+//  6. Each offer once, in order: `rank`, `rank_variants`, `negotiate_languages`,
+//     `negotiate_codings`, nothing_beats_the_best and a_passing_variant_gets_an_answer.
+//  7. The media type comes first: only_refusals_lose_a_better_type.
+//  8. The default stays out: a_served_reader_is_left_alone.
+//  9. What a fallback is: a_fallback_is_fit_to_send.
+// 10. Vary: vary_names_enough.
+// 11. A caller can be released: this is only tested, by test/caller.sh.
 
 import ./mediatypes {
-  MediaType, Preference, covers, decides, is_preference, negotiate, parse_preferences, rank,
-  spells_preference, Headers, ParsedHeaders, Variant, negotiate_variants, passes, rank_variants,
-  vary, vary_naming, standing_of, type_entry, NamePreference, deciding_index, Language,
-  active_default_for, is_sendable, is_longest_match, longest_match, passes_type, passes_coding,
-  covers_tag, negotiate_languages, type_standing, place_of, can_stand_in, continues, part_count,
+  // Types
+  Headers, Language, MediaType, NamePreference, ParsedHeaders, Preference, Variant,
+
+  // Calls
+  negotiate, negotiate_languages, negotiate_variants, parse_preferences, rank, rank_variants, vary,
+
+  // Spec functions
+  active_default_for, can_stand_in, continues, covers, covers_tag, decides, is_longest_match,
+  is_preference, is_sendable, longest_match, part_count, passes, passes_coding, passes_type,
+  place_of, spells_preference, standing_of, type_entry, type_standing, vary_naming,
 }
 import ./src/grammar
 import ./src/order
 import ./src/weights
+
+// ---- Reading a list (rules 1 and 2) ----
+
+// An accepted offer has just the weight that's written in the entry that it names, so that entry
+// doesn't say `q=0` in any spelling.
+pub proof fn the_weight_is_what_was_written(list: Str, offers: [MediaType], place: Size) {
+  require negotiate(list, offers) returns ranking and place < ranking.accepted.size
+
+  spec choice = negotiate(list, offers).accepted[place]
+  spec entry = grammar.entries_of(list)[choice.preference_index]
+
+  claim every parameter in grammar.item_of(entry).parameters {
+    if parameter.name == "q" {
+      weights.spells(parameter.value, choice.preference.weight)
+        and not weights.spells(parameter.value, 0)
+    }
+  }
+}
+
+// Putting a good entry in front of a good list adds that one preference, whatever the entry quotes.
+pub proof fn an_entry_is_never_split(entry: Str, rest: Str, list: Str) {
+  require is_preference(entry) and list.bytes == entry.bytes + [','] + rest.bytes
+
+  claim if parse_preferences(rest) returns others {
+    parse_preferences(list).size == others.size + 1
+      and spells_preference(entry, parse_preferences(list)[0])
+  }
+
+  grammar.entry_stays_whole(entry, rest)
+}
+
+// ---- Ranking media types (rules 4 and 6) ----
 
 // The chosen format is one of the offers, and the client asked for it with a weight above zero.
 pub proof fn only_what_was_asked_for(preferences: [Preference], offers: [MediaType]) {
@@ -68,34 +127,6 @@ pub proof fn nothing_beats_the_best(
   is_listed(preferences, offers, rival)
 }
 
-// Putting a good entry in front of a good list adds that one preference, whatever the entry quotes.
-pub proof fn an_entry_is_never_split(entry: Str, rest: Str, list: Str) {
-  require is_preference(entry) and list.bytes == entry.bytes + [','] + rest.bytes
-
-  claim if parse_preferences(rest) returns others {
-    parse_preferences(list).size == others.size + 1
-      and spells_preference(entry, parse_preferences(list)[0])
-  }
-
-  grammar.entry_stays_whole(entry, rest)
-}
-
-// An accepted offer has just the weight that's written in the entry that it names, so that entry
-// doesn't say `q=0` in any spelling.
-pub proof fn the_weight_is_what_was_written(list: Str, offers: [MediaType], place: Size) {
-  require negotiate(list, offers) returns ranking and place < ranking.accepted.size
-
-  spec choice = negotiate(list, offers).accepted[place]
-  spec entry = grammar.entries_of(list)[choice.preference_index]
-
-  claim every parameter in grammar.item_of(entry).parameters {
-    if parameter.name == "q" {
-      weights.spells(parameter.value, choice.preference.weight)
-        and not weights.spells(parameter.value, 0)
-    }
-  }
-}
-
 // A client whose whole list is `*/*` is never turned away, and gets the program's favorite.
 pub proof fn anything_gets_the_first_offer(offers: [MediaType]) {
   require offers.size > 0
@@ -107,6 +138,8 @@ pub proof fn anything_gets_the_first_offer(offers: [MediaType]) {
   prove preferences.size == 1 and spells_preference("*/*", preferences[0])
   nothing_beats_the_best(preferences, offers, 0, 0)
 }
+
+// ---- Refusing variants (rule 4) ----
 
 // The variant that's sent is one of the program's, and none of its deciding entries says `q=0`.
 pub proof fn a_zero_is_never_sent(
@@ -157,6 +190,13 @@ pub proof fn a_refused_coding_stays_refused(
     choice.variant.coding.name != name
   }
 }
+
+// A request with none of the three headers is refused nothing.
+pub proof fn missing_headers_refuse_nothing(variants: [Variant], default_language: Language?) {
+  claim negotiate_variants(Headers {}, variants, default_language).refused.is_empty()
+}
+
+// ---- Ordering variants and languages (rules 4, 6 and 7) ----
 
 // If a variant passes all three headers, or can be a fallback, the client gets one that's better,
 // or as good and no later.
@@ -252,66 +292,7 @@ pub proof fn the_nearer_tag_comes_first(
   prove part_count(near_tag) > part_count(far_tag)
 }
 
-// A request with none of the three headers is refused nothing.
-pub proof fn missing_headers_refuse_nothing(variants: [Variant], default_language: Language?) {
-  claim negotiate_variants(Headers {}, variants, default_language).refused.is_empty()
-}
-
-// A cache that obeys Vary never gives a client another variant than the program would have. If Vary
-// was given the ranking's default, it never gives another fallback mark either.
-pub proof fn vary_names_enough(
-  variants: [Variant],
-  default_language: Language?,
-  vary_default: Language?,
-  first: Headers,
-  second: Headers,
-  names_accept: Bool,
-  names_language: Bool,
-  names_encoding: Bool,
-) {
-  require vary(variants, vary_default) == vary_naming(names_accept, names_language, names_encoding)
-  require if names_accept { first.accept == second.accept }
-  require if names_language { first.accept_language == second.accept_language }
-  require if names_encoding { first.accept_encoding == second.accept_encoding }
-  require negotiate_variants(first, variants, default_language) returns ranking
-    and ranking.best() is not none
-  require negotiate_variants(second, variants, default_language) returns ranking
-    and ranking.best() is not none
-
-  spec one = negotiate_variants(first, variants, default_language).accepted[0].variant_index
-  spec other = negotiate_variants(second, variants, default_language).accepted[0].variant_index
-
-  claim one == other
-  claim if vary_default == default_language {
-    negotiate_variants(first, variants, default_language).accepted[0].is_fallback
-      == negotiate_variants(second, variants, default_language).accepted[0].is_fallback
-  }
-
-  // Each request accepts the other's choice, and the two requests put that pair in the same order.
-  spec a = first.parse()
-  spec b = second.parse()
-  prove if names_accept { identical(a.accept, b.accept) }
-  prove if names_language { identical(a.accept_language, b.accept_language) }
-  prove if names_encoding { identical(a.accept_encoding, b.accept_encoding) }
-  prove if not names_accept { variants[one].media_type == variants[other].media_type }
-  prove if not names_language { variants[one].language == variants[other].language }
-  prove if not names_encoding { variants[one].coding == variants[other].coding }
-  if not names_accept {
-    // Neither request can tell the two types apart.
-    equal_types_are_alike(a.accept, variants[one].media_type, variants[other].media_type)
-    equal_types_are_alike(b.accept, variants[one].media_type, variants[other].media_type)
-  }
-
-  spec a_default = active_default_for(a, variants, default_language)
-  spec b_default = active_default_for(b, variants, default_language)
-  prove is_sendable(a, variants[one], a_default) and is_sendable(b, variants[other], b_default)
-  prove passes_type(a.accept, variants[other].media_type)
-    and passes_type(b.accept, variants[one].media_type)
-  prove passes_coding(a.accept_encoding, variants[other].coding)
-    and passes_coding(b.accept_encoding, variants[one].coding)
-  a_passing_variant_gets_an_answer(a, variants, default_language, other)
-  a_passing_variant_gets_an_answer(b, variants, default_language, one)
-}
+// ---- The default language (rules 8 and 9) ----
 
 // A reader who'd get some variant that has a language sees no sign of the default.
 pub proof fn a_served_reader_is_left_alone(
@@ -383,15 +364,68 @@ pub proof fn no_reader_goes_without_a_language(
   }
 }
 
-// Two types may be equal and have their parameters in different orders.
-proof fn equal_types_are_alike(header: List<Preference>?, a: MediaType, b: MediaType) {
-  require a == b
+// ---- Vary (rule 10) ----
 
-  claim identical(type_entry(header, a), type_entry(header, b))
+// A cache that obeys Vary never gives a client another variant than the program would have. If Vary
+// was given the ranking's default, it never gives another fallback mark either.
+pub proof fn vary_names_enough(
+  variants: [Variant],
+  default_language: Language?,
+  vary_default: Language?,
+  first: Headers,
+  second: Headers,
+  names_accept: Bool,
+  names_language: Bool,
+  names_encoding: Bool,
+) {
+  require vary(variants, vary_default) == vary_naming(names_accept, names_language, names_encoding)
+  require if names_accept { first.accept == second.accept }
+  require if names_language { first.accept_language == second.accept_language }
+  require if names_encoding { first.accept_encoding == second.accept_encoding }
+  require negotiate_variants(first, variants, default_language) returns ranking
+    and ranking.best() is not none
+  require negotiate_variants(second, variants, default_language) returns ranking
+    and ranking.best() is not none
 
-  if header is some(list) {
-    prove every entry in list { covers(entry, a) == covers(entry, b) }
+  spec one = negotiate_variants(first, variants, default_language).accepted[0].variant_index
+  spec other = negotiate_variants(second, variants, default_language).accepted[0].variant_index
+
+  claim one == other
+  claim if vary_default == default_language {
+    negotiate_variants(first, variants, default_language).accepted[0].is_fallback
+      == negotiate_variants(second, variants, default_language).accepted[0].is_fallback
   }
+
+  // Each request accepts the other's choice, and the two requests put that pair in the same order.
+  spec a = first.parse()
+  spec b = second.parse()
+  prove if names_accept { identical(a.accept, b.accept) }
+  prove if names_language { identical(a.accept_language, b.accept_language) }
+  prove if names_encoding { identical(a.accept_encoding, b.accept_encoding) }
+  prove if not names_accept { variants[one].media_type == variants[other].media_type }
+  prove if not names_language { variants[one].language == variants[other].language }
+  prove if not names_encoding { variants[one].coding == variants[other].coding }
+  if not names_accept {
+    // Neither request can tell the two types apart.
+    equal_types_are_alike(a.accept, variants[one].media_type, variants[other].media_type)
+    equal_types_are_alike(b.accept, variants[one].media_type, variants[other].media_type)
+  }
+
+  spec a_default = active_default_for(a, variants, default_language)
+  spec b_default = active_default_for(b, variants, default_language)
+  prove is_sendable(a, variants[one], a_default) and is_sendable(b, variants[other], b_default)
+  prove passes_type(a.accept, variants[other].media_type)
+    and passes_type(b.accept, variants[one].media_type)
+  prove passes_coding(a.accept_encoding, variants[other].coding)
+    and passes_coding(b.accept_encoding, variants[one].coding)
+  a_passing_variant_gets_an_answer(a, variants, default_language, other)
+  a_passing_variant_gets_an_answer(b, variants, default_language, one)
+}
+
+// ---- Terms and lemmas for the laws above ----
+
+spec fn names(entry: Preference, offer: MediaType) -> Bool {
+  entry.subtype is :exactly(_) and covers(entry, offer)
 }
 
 spec fn is_refused_by_name(list: [NamePreference], name: Text) -> Bool {
@@ -436,6 +470,13 @@ proof fn variant_is_listed(
   ) == 1
 }
 
-spec fn names(entry: Preference, offer: MediaType) -> Bool {
-  entry.subtype is :exactly(_) and covers(entry, offer)
+// Two types may be equal and have their parameters in different orders.
+proof fn equal_types_are_alike(header: List<Preference>?, a: MediaType, b: MediaType) {
+  require a == b
+
+  claim identical(type_entry(header, a), type_entry(header, b))
+
+  if header is some(list) {
+    prove every entry in list { covers(entry, a) == covers(entry, b) }
+  }
 }
