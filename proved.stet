@@ -450,6 +450,7 @@ proof fn is_listed(preferences: [Preference], offers: [MediaType], index: Size) 
   ) == 1
 }
 
+// This is the same for `rank_variants`, whose ranking has a type of its own.
 proof fn variant_is_listed(
   headers: ParsedHeaders,
   variants: [Variant],

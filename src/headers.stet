@@ -127,6 +127,8 @@ pub spec fn spells_name_header(lines: [Text], header: List<NamePreference>?) -> 
     }
 }
 
+// Lines that are read one by one give their entries in order. Each kind of entry has its own spec
+// functions, so it has its own copy of this lemma.
 proof fn accept_lines_join(lines: [Text]) {
   require every line in lines { parse_preferences(line) returns _ }
 

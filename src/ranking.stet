@@ -51,6 +51,7 @@ pub fn rank(preferences: [Preference], offers: [MediaType]) -> Ranking {
     }
   }
 
+  // This doesn't use `order.by_standing`, since a weight is one number, which has a faster sort.
   var accepted = List<Choice>(), refused = List<Refusal>()
   for offer_index, offer in offers {
     invariant every choice in accepted {
