@@ -289,6 +289,8 @@ pub proof fn the_nearer_tag_comes_first(
 
   // The nearer tag has all of the other's parts, and at least one more.
   prove near_tag == far_tag + ['-'] + near_tag[far_tag.size + 1..]
+
+  // Between stand-ins of equal weight, that puts it first.
   prove part_count(near_tag) > part_count(far_tag)
 }
 

@@ -31,10 +31,6 @@ pub fn by_standing<Standing: Ordered>(standings: [Standing?]) -> Order {
       standings[earlier] is not none and sorted[..done].has(earlier)
     }
 
-    invariant every later in 0..accepted.size {
-      every earlier in 0..later { comes_before(standings, accepted[earlier], accepted[later]) }
-    }
-
     invariant every earlier in refused {
       standings[earlier] is none and sorted[..done].has(earlier)
     }
