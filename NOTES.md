@@ -47,15 +47,15 @@ Where SPEC.md is silent about media types, the package follows RFC 9110, section
 
 ### Matching and ranking
 - An empty list matches nothing.
+- An offer that's given twice is ranked twice.
 - A suffix is what follows the last `+`, unless that's nothing. `application/*+json` doesn't match `application/json`, and `application/json` doesn't match `application/ld+json`.
 - No tag or coding is an alias of another, so `x-gzip` isn't `gzip`.
 - The order of the client's entries doesn't rank offers, and nor does how specific they are. So `text/csv, */*` gets the program's favorite, even if text/csv is on offer.
 - A language entry matches a tag that equals it, or begins with it and a hyphen. The longest match decides, then the earliest. `*` matches any tag, and is least specific.
-- If nothing matches a tag, or only a deciding `*` above zero does, an entry that begins with the tag and a hyphen stands in and decides.
-- If several entries could stand in for a tag, the heaviest does, and then the earliest. It decides even if the `*` that it replaces is heavier.
+- If several entries could stand in for a tag, the heaviest does, and then the earliest. It replaces a deciding `*` even if that's heavier, but never one of weight zero.
 - An entry of weight zero doesn't stand in. So `en-GB;q=0` doesn't decide for `en`, which can still be a fallback.
 - A tag's parts count between stand-ins of equal weight, even if their entries differ, and before the coding does. They don't count between matches.
-- A variant with no language is never refused for that, and ranks below every accepted language of its type.
+- A variant with no language ranks below every accepted language of its type.
 - The earliest entry that names a coding decides, or else the earliest `*`. If there's neither, the coding is refused, except `identity`, which is accepted below every weight.
 - Without Accept all types are equally heavy, and without Accept-Language all variants are equal in language, even those that have none. Without Accept-Encoding `identity` ranks above the other codings, which are equal.
 - A missing header names no entry, and a variant with no language names no language entry.
